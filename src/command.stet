@@ -1,0 +1,25 @@
+// Reads the lines that players type.
+
+// The name of a player or a room. Others see it, so it can't hold spaces or control characters.
+pub type Name = Text where 1 <= it.size <= 16 and it.bytes.all(byte => is_name_byte(byte))
+
+fn is_name_byte(byte: u8) -> Bool { byte is 'a'..='z' | '0'..='9' | '-' | '_' }
+
+pub data Seat { room: Name, player: Name }
+
+pub type Command = join(Seat) | quit
+
+// Returns none if the line isn't a command. Case doesn't matter.
+pub fn parse(line: [u8]) -> Command? {
+  text = (try line.utf8()).lower_ascii()
+  match text.words().list() {
+    ["join", player] => :join(Seat { room: "main", player: try Name.of(player) })
+    ["join", player, room] => :join(Seat { room: try Name.of(room), player: try Name.of(player) })
+    ["quit"] => :quit
+    else => none
+  }
+}
+
+expect parse(" JOIN  Ann ") == :join(Seat { room: "main", player: "ann" })
+expect parse("join ann cave") == :join(Seat { room: "cave", player: "ann" })
+expect parse(each("", "join", "join a b c", "join a\u{1b}b", "join abcdefghijklmnopq")) is none

@@ -1,0 +1,66 @@
+// The state that all connections share: the rooms, and what each player has yet to be sent.
+import shared_state { SharedState, Table, Tx, Visitor }
+import tasks
+import ./command { Name, Seat }
+import ./room { Room }
+
+// A player who falls further behind than this is disconnected.
+pub const max_outbox_size = 64 << 10
+
+const output_added = tasks.Notify.new()
+
+// If `is_last` is set, the connection ends once the text has been sent.
+pub data Outbox { text: Text = "", is_last: Bool = false }
+
+// A room lasts only while someone is in it, so the limit on connections bounds both tables.
+pub type Gym { rooms: Table<Name, Room> = Table(), outboxes: Table<Seat, Outbox> = Table() }
+
+pub shared port Shared = SharedState<Gym>
+
+fn Gym.visit_tables(edit self, edit visitor: Visitor) {
+  @rooms.visit(edit visitor)
+  @outboxes.visit(edit visitor)
+}
+
+pub fn new() -> SharedState<Gym> { shared_state.new(Gym {}, Gym.visit_tables) }
+
+// This is woken whenever the seat's outbox grows.
+pub fn output_signal(seat: Seat) -> tasks.Notify {
+  output_added.derive_from_text("{seat.room} {seat.player}")
+}
+
+pub fn Gym.has_output(self, seat: Seat) -> Bool { not @outboxes.at(seat).text.is_empty() }
+
+pub fn Gym.take_outbox(edit self, seat: Seat) -> Outbox {
+  replace(edit @outboxes.at_to_edit(seat), Outbox {})
+}
+
+fn Outbox.add_line(edit self, line: Str) {
+  if @is_last { return }
+  @is_last = @text.size + line.size >= max_outbox_size
+  @text.add(if @is_last { "You fell too far behind." } else { line })
+  @text.add("\n")
+}
+
+// Moves a room's notices to its players' outboxes.
+fn Gym.deliver(edit self, edit tx: Tx, room_name: Name) {
+  for notice in @rooms.at_to_edit(room_name).take_notices() {
+    seat = Seat { room: room_name, player: notice.to }
+    @outboxes.at_to_edit(seat).add_line(notice.text)
+    tx.wake_all(output_signal(seat))
+  }
+}
+
+pub fn Gym.join(edit self, edit tx: Tx, seat: Seat) {
+  @rooms.get_or_insert(seat.room, Room()).join(seat.player)
+  @outboxes.put(seat, Outbox {})
+  @deliver(edit tx, seat.room)
+}
+
+pub fn Gym.leave(edit self, edit tx: Tx, seat: Seat) {
+  if not @outboxes.has(seat) { return }  // A cleanup that's interrupted runs again.
+  @rooms.at_to_edit(seat.room).leave(seat.player)
+  @deliver(edit tx, seat.room)
+  @outboxes.remove(seat)
+  if @rooms.at(seat.room).is_empty() { @rooms.remove(seat.room) }
+}

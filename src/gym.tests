@@ -1,0 +1,15 @@
+test "a room and its outboxes are forgotten when its last player leaves" {
+  var gym = Gym {}, tx = Tx.for_test()
+  seats = [Seat { room: "cave", player: "ann" }, Seat { room: "cave", player: "bob" }]
+  for seat in seats { gym.join(edit tx, seat) }
+  for seat in seats { gym.leave(edit tx, seat) }
+  gym.leave(edit tx, seats[0])
+  expect gym.rooms.is_empty() and gym.outboxes.is_empty()
+}
+
+test "an outbox that isn't read stops growing, and ends its connection" {
+  var outbox = Outbox {}
+  for _ in 0..200 { outbox.add_line("x".repeat(1000)) }
+  expect outbox.is_last and outbox.text.ends_with("x\nYou fell too far behind.\n")
+  expect outbox.text.size <= max_outbox_size
+}

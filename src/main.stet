@@ -1,0 +1,28 @@
+// Chalk on the Boulder: a climbing game that players reach with a line-by-line client.
+
+import cli
+import net
+import tasks
+import server/listener
+import ./gym { Shared }
+import ./talk
+
+// Serves Chalk on the Boulder, a climbing game for two to six players.
+data Options is cli.Cli {
+  listen: net.Address,  // where players connect
+}
+
+fn main() {
+  Options { listen: address } = cli.read<Options>("chalk")
+  with Shared = gym.new() {
+    has_listened = listener.serve(
+      address.host,
+      address.port,
+      talk.options,
+      port => Console.line("listening on {address.line_with_port(port)}"),
+      connection => talk.handle_connection(edit connection),
+      talk.send_goodbye,
+    )
+    if not has_listened { tasks.quit(1) }
+  }
+}

@@ -1,0 +1,68 @@
+// These tests run the real main on a simulated network and clock.
+import tasks
+import server/scenarios { checkpoint, close, send_sigterm, write_bytes }
+
+fn with_server(scenario: fn()) {
+  scenarios.run(main, settings: ["--listen", "127.0.0.1:8090"], scenario)
+}
+
+// Sends a line on the named connection, and returns what arrives within a second.
+fn send(connection: Str, line: Str) -> Text {
+  write_bytes(connection, "{line}\n", 1s).bytes().utf8_lossy()
+}
+
+fn receive(connection: Str) -> Text { write_bytes(connection, "", 1s).bytes().utf8_lossy() }
+
+fn join(name: Str) -> Text { send(name, "join {name}") }
+
+test "players hear who comes and goes, in their own room only" with scenarios {
+  with_server(() => {
+    expect join("ann").starts_with("Chalk on the Boulder\n")
+    expect join("bob").contains("Welcome, bob. Here: ann, bob.")
+    expect send("cat", "join cat cave").contains("Welcome, cat. Here: cat.")
+    close("bob")
+    expect receive("ann").contains("bob joins.")
+    expect send("cat", "quit") == "Bye.\n"
+    expect receive("ann") == ""
+  })
+}
+
+test "a name is held until its player leaves" with scenarios {
+  with_server(() => {
+    _ = join("ann")
+    expect send("other", "join ann").ends_with("That name is taken in this room.\n")
+    expect send("ann", "join bob") == "You've already joined.\n"
+    _ = send("ann", "quit")
+    expect send("other", "join ann").starts_with("Welcome, ann.")
+  })
+}
+
+test "of seven who join at once, six get a seat" with scenarios {
+  with_server(() => {
+    replies = simulate(only: [], () => tasks.map_index(7, i => join("p{i}")))
+    expect replies.count(reply => reply.contains("Welcome")) == 6
+    expect replies.count(reply => reply.contains("That room is full.")) == 1
+  })
+}
+
+test "a typo is forgiven, but an endless line or a browser is turned away" with scenarios {
+  with_server(() => {
+    expect send("ann", "hello").contains("Type: join NAME")
+    _ = join("ann")
+    expect send("ann", "jump").starts_with("That isn't a command.")
+    expect send("ann", "x".repeat(300)) == "That line is too long. Bye.\n"
+
+    reply = write_bytes("web", "POST / HTTP/1.1\r\nHost: x\r\n\r\njoin web\n", 1s)
+    expect reply.is_closed() and not reply.bytes().contains("Welcome")
+  })
+}
+
+test "a shutdown tells the players, and doesn't wait for them" with scenarios {
+  with_server(() => {
+    _ = join("ann")
+    since = checkpoint()
+    send_sigterm()
+    expect since.exit_codes() == [0]
+    expect receive("ann") == "The server is shutting down.\n"
+  })
+}

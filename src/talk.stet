@@ -1,0 +1,90 @@
+// Handles one connection: it reads the player's lines, and sends what's in their outbox.
+import net
+import shared_state
+import tasks
+import server/listener
+import ./command { Seat }
+import ./gym { Shared }
+
+const max_line_size = 256
+
+// This is longer than anyone has to wait for their turn.
+const seated_idle_timeout = 1h
+
+pub const options: listener.Options = listener.Options {
+  idle_timeout: 5m,
+  shutdown_timeout: 4s,
+  files_per_connection: 0,
+  memory_per_connection: 2 * gym.max_outbox_size,
+  limits: tasks.Limits { cpu: :per_slice(10s), memory: 16 << 20 },
+}
+
+const join_hint = "Type: join NAME [ROOM]   (a name is 1 to 16 of a-z, 0-9, - and _)\n"
+
+// However the connection ends, its Member is dropped, and that frees the seat.
+unique type Member { seat: Seat } cleanup leave(seat)
+
+fn leave(seat: Seat) {
+  shared_state.change(Shared, (state, tx) => state.leave(edit tx, seat))
+}
+
+pub fn handle_connection(edit connection: listener.Connection) {
+  connection.send("Chalk on the Boulder\n{join_hint}")
+  member = admit(edit connection) else return connection.send("Bye.\n")
+  connection.idle_timeout = seated_idle_timeout
+  play(edit connection, member.seat)
+}
+
+// Reads lines until the player has a seat. Returns none if they quit first.
+fn admit(edit connection: listener.Connection) -> Member? {
+  loop {
+    connection.mark_idle()
+    match command.parse(connection.read_line(max_line_size)) {
+      some(:join(seat)) => {
+        shared_state.change(Shared, (state, tx) => state.join(edit tx, seat)) catch refusal {
+          connection.send("{refusal.message}\n")
+          continue
+        }
+
+        return Member { seat }
+      }
+      some(:quit) => return none
+      else => connection.send(join_hint)
+    }
+  }
+}
+
+fn play(edit connection: listener.Connection, seat: Seat) {
+  loop {
+    outbox = shared_state.change(Shared, (state, _) => state.take_outbox(seat))
+    connection.send(outbox.text)
+    if outbox.is_last { return }
+
+    connection.mark_idle()
+    line = connection.read_line_or(
+      max_line_size,
+      gym.output_signal(seat),
+      () => shared_state.read(Shared, state => state.has_output(seat)),
+    ) else continue
+    if line.trim().is_empty() { continue }
+
+    // A typo mustn't cost a player their game, so a bad line doesn't end the connection.
+    match command.parse(line) {
+      some(:join(_)) => connection.send("You've already joined.\n")
+      some(:quit) => return connection.send("Bye.\n")
+      none => connection.send("That isn't a command.\n")
+    }
+  }
+}
+
+pub fn send_goodbye(socket: net.Conn, reason: listener.EndReason) {
+  message = match reason {
+    :full => "The server is full. Try again later.\n"
+    :draining => "The server is shutting down.\n"
+    :idle => "You've been quiet for too long. Bye.\n"
+    :too_long => "That line is too long. Bye.\n"
+    :stopped(_) | :closed | :aborted => return
+  }
+
+  _ = Net.write(socket, message)
+}
