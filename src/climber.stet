@@ -1,0 +1,22 @@
+// The climbers that are dealt to the players. Whoever reaches further has weaker fingers.
+
+// What every climber weighs, in kg.
+pub const weight = 60
+
+// `reach` is the furthest that any two limbs can be apart, in cm. `strength` is the percentage of a
+// hold's rating that a hand gets from it.
+pub table Climber | reach: u8 | strength: u8 {
+  gecko           | 150       | 150
+  marten          | 160       | 135
+  lynx            | 170       | 120
+  ibex            | 180       | 105
+  gibbon          | 200       | 90
+  heron           | 210       | 80
+}
+
+test "each climber trades reach for strength, so no two are alike" {
+  (a, b) = (each(Climber.all), each(Climber.all))
+  if a != b {
+    expect a.reach != b.reach and (a.reach < b.reach) == (a.strength > b.strength)
+  }
+}

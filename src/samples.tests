@@ -1,0 +1,33 @@
+// Walls and moves for the tests, written as players would see and type them.
+import ./stance { Limb, Move }
+import ./wall { Hold, Shape, Spot, Wall }
+
+pub fn at(name: Str) -> Spot { Spot.from_name(name) else panic("no such spot") }
+
+// Reads moves such as "lh c5, rf e2".
+pub fn moves(text: Str) -> List<Move> {
+  text.split(',').map(part => {
+    [code, spot] = part.words().list() else panic("not a move")
+    Move {
+      limb: Limb.all.first_where(limb => limb.code == code) else panic("no limb"),
+      to: at(spot),
+    }
+  })
+}
+
+pub fn move(text: Str) -> Move { moves(text)[0] }
+
+// Sound jugs in every row of columns c and e.
+pub fn ladder() -> Wall {
+  var holds = wall.bare_grid
+  for row in 0..wall.rows {
+    for column in [2, 4] { holds[row][column] = Hold { shape: :jug } }
+  }
+
+  Wall { holds }
+}
+
+pub fn put(edit target: Wall, name: Str, hold: Hold?) {
+  spot = at(name)
+  target.holds[spot.row][spot.column] = hold
+}

@@ -1,0 +1,61 @@
+// A wall: a grid of holds, some of them worse than they look, and the chalk on them.
+
+pub const columns = 7
+pub const rows = 13
+
+// The distance between neighboring columns or rows, in cm.
+pub const spacing = 40
+
+pub type Column = Int where 0 <= it < columns
+pub type Row = Int where 0 <= it < rows
+
+// A place on the grid. Players write it as on a chessboard, with a1 at the bottom left.
+pub data Spot { column: Column, row: Row }
+
+pub fn Spot.name(self) -> Text { "{Char(u8('a' + @column))}{@row + 1}" }
+
+pub fn Spot.from_name(name: Str) -> Spot? {
+  letter = try name.get(0)
+  number = try name.bytes[1..].parse_digits(10)
+  Spot { column: try Column.of(Int(letter) - 'a'), row: try Row.of(Int(number) - 1) }
+}
+
+// The ratings are how many kg a sound hold bears, for an average hand and for any foot.
+pub table Shape | symbol: Str | hand_rating: u8 | foot_rating: u8 {
+  jug           | "U"         | 36              | 24
+  edge          | "="         | 24              | 22
+  pinch         | "H"         | 24              | 14
+  sloper        | "o"         | 18              | 18
+  chip          | "^"         | 8               | 20
+}
+
+// A flaw can't be seen, and halves what a hold bears. Chalk cures grease, but not looseness.
+pub type Flaw = greasy | loose
+
+pub data Hold { shape: Shape, flaw: Flaw? = none }
+
+pub type Grid = [[Hold?; columns]; rows]
+
+pub const bare_grid: Grid = [[none; columns]; rows]
+
+pub data Wall { holds: Grid, chalk: Set<Spot> = Set() }
+
+pub fn Wall.hold(self, spot: Spot) -> Hold? { @holds[spot.row][spot.column] }
+
+// The flaw that a limb would feel there now.
+pub fn Wall.flaw(self, spot: Spot) -> Flaw? {
+  flaw = try (try @hold(spot)).flaw
+  if flaw is :greasy and @chalk.has(spot) { none } else { flaw }
+}
+
+// The spots that have a hold, from the bottom up.
+pub fn Wall.spots(self) -> List<Spot> {
+  var spots = List<Spot>()
+  for row in 0..rows {
+    for column in 0..columns {
+      if @holds[row][column] is not none { spots.push(Spot { column, row }) }
+    }
+  }
+
+  spots
+}
