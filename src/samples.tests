@@ -1,4 +1,6 @@
 // Walls and moves for the tests, written as players would see and type them.
+import ./climb { Climb }
+import ./climber { Climber }
 import ./stance { Limb, Move }
 import ./wall { Hold, Shape, Spot, Wall }
 
@@ -30,4 +32,20 @@ pub fn ladder() -> Wall {
 pub fn put(edit target: Wall, name: Str, hold: Hold?) {
   spot = at(name)
   target.holds[spot.row][spot.column] = hold
+}
+
+// Any climber can go up the ladder by these moves, one row at a time.
+pub fn ladder_route() -> List<Move> {
+  var route = List<Move>()
+  for row in 4..wall.rows {
+    route += moves("lh c{row}, rh e{row}, lf c{row - 2}, rf e{row - 2}")
+  }
+
+  route + moves("lh c13")
+}
+
+pub fn climbed(face: Wall, climber: Climber, route: [Move]) -> Climb {
+  var climb = Climb(face, climber)
+  for step in route { climb.make(step) }
+  climb
 }
