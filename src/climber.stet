@@ -6,12 +6,12 @@ pub const weight = 60
 // `reach` is the furthest that any two limbs can be apart, in cm. `strength` is the percentage of a
 // hold's rating that a hand gets from it.
 pub table Climber | reach: u8 | strength: u8 {
-  gecko           | 150       | 150
-  marten          | 160       | 135
-  lynx            | 170       | 120
-  ibex            | 180       | 105
-  gibbon          | 200       | 90
-  heron           | 210       | 80
+  gecko           | 160       | 150
+  marten          | 170       | 135
+  lynx            | 180       | 120
+  ibex            | 200       | 105
+  gibbon          | 210       | 90
+  heron           | 220       | 80
 }
 
 test "each climber trades reach for strength, so no two are alike" {

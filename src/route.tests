@@ -26,13 +26,13 @@ test "the search agrees with a plain one, on walls with and without a route" {
   var rng = random.new(1), climbable = 0
   for _ in 0..60 {
     var face = ladder()
-    for _ in 0..30 {
+    for _ in 0..22 {
       hold = Hold {
         shape: Shape.all[rng.below(5)],
         flaw: if rng.chance(0.3) { :loose } else { none },
       }
 
-      face.holds[1 + rng.below(12)][rng.between(2, 4)] = if rng.chance(0.5) { hold } else { none }
+      face.holds[1 + rng.below(9)][rng.between(2, 4)] = if rng.chance(0.5) { hold } else { none }
     }
 
     climber = Climber.all[rng.below(6)]
@@ -46,9 +46,9 @@ test "the search agrees with a plain one, on walls with and without a route" {
 
 test "a gap stops a short climber, and not a tall one" {
   var face = ladder()
-  for name in ["c7", "e7", "c8", "e8", "c9", "e9"] { put(edit face, name, none) }
+  for name in ["c5", "e5", "c6", "e6", "c7", "e7"] { put(edit face, name, none) }
   expect shortest(face, :gecko) is none
-  put(edit face, "e9", Hold { shape: :jug })
-  put(edit face, "c9", Hold { shape: :jug })
+  put(edit face, "e7", Hold { shape: :jug })
+  put(edit face, "c7", Hold { shape: :jug })
   expect shortest(face, :gecko) is none and shortest(face, :heron) is not none
 }

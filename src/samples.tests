@@ -41,7 +41,7 @@ pub fn ladder_route() -> List<Move> {
     route += moves("lh c{row}, rh e{row}, lf c{row - 2}, rf e{row - 2}")
   }
 
-  route + moves("lh c13")
+  route + moves("lh c10")
 }
 
 pub fn climbed(face: Wall, climber: Climber, route: [Move]) -> Climb {

@@ -7,8 +7,8 @@ expect start.refusal(ladder(), :gecko, move("lh e3")) == :taken(:right_hand)
 expect start.refusal(ladder(), :gecko, move("lh c3")) == :taken(:left_hand)
 
 // From e1, c5 is 179 cm away.
-expect start.refusal(ladder(), :lynx, move("lh c5")) == :out_of_reach(:right_foot)
-expect start.refusal(ladder(), :ibex, move("lh c5")) is none
+expect start.refusal(ladder(), :marten, move("lh c5")) == :out_of_reach(:right_foot)
+expect start.refusal(ladder(), :lynx, move("lh c5")) is none
 
 test "a foot stays below both hands" {
   stance = start.after(move("lh c4"))
@@ -36,4 +36,4 @@ test "a flaw halves a hold, and matters only once it's held" {
 }
 
 expect start.moves(ladder(), :gecko, :left_foot).map(each => each.to) == [at("c2"), at("e2")]
-expect start.after(move("rh e13")).is_at_top() and not start.after(move("lh c12")).is_at_top()
+expect start.after(move("rh e10")).is_at_top() and not start.after(move("lh c9")).is_at_top()

@@ -1,7 +1,7 @@
 // A wall: a grid of holds, some of them worse than they look, and the chalk on them.
 
 pub const columns = 7
-pub const rows = 13
+pub const rows = 10
 
 // The distance between neighboring columns or rows, in cm.
 pub const spacing = 40
