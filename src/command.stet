@@ -5,6 +5,9 @@ pub type Name = Text where 1 <= it.size <= 16 and it.bytes.all(byte => is_name_b
 
 fn is_name_byte(byte: u8) -> Bool { byte is 'a'..='z' | '0'..='9' | '-' | '_' }
 
+// The size of a bid.
+pub type MoveCount = Int where 1 <= it <= 99
+
 pub data Seat { room: Name, player: Name }
 
 pub type Command = join(Seat) | quit
