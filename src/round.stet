@@ -1,0 +1,129 @@
+// One wall's contest: the secret bids, and then each bidder's turn, boldest first.
+import ./climb { is_legal }
+import ./climber { Climber }
+import ./command { MoveCount, Name }
+import ./setter { Problem }
+import ./stance { Move }
+import ./turn { Bid, Turn }
+import ./wall { Spot, Wall }
+
+pub data Entrant { player: Name, climber: Climber }
+
+pub type Stage = bidding | climbing(Turn) | over
+
+// `wall` has the chalk of the finished turns. `waiting` has the bids that are yet to be climbed.
+pub type Round {
+  pub readonly problem: Problem,
+  pub readonly wall: Wall,
+  pub readonly entrants: List<Entrant>,
+  pub readonly stage: Stage = :bidding,
+  pub readonly waiting: List<Bid> = [],
+  pub readonly finished: List<Turn> = [],
+}
+  claim @wall.holds == @problem.wall.holds
+  claim if @stage is :climbing(current) { identical(current.climb.wall, @wall) }
+
+  // Chalk marks exactly the holds that hands have touched.
+  claim every spot: Spot {
+    @wall.chalk.has(spot) == any done in @finished { done.climb.has_handled(spot) }
+  }
+
+  // Nobody climbs ahead of a bolder bid.
+  claim if @stage is :bidding { @finished.is_empty() }
+  claim every i in 0..@waiting.size, j in 0..i { @waiting[j].moves <= @waiting[i].moves }
+  claim if @stage is :climbing(current) {
+    every later in @waiting { current.bid.moves <= later.moves }
+  }
+  claim if @stage is :over { @waiting.is_empty() }
+
+// However a round has gone, each climber has a way to the top of the wall as it is now.
+pub proof fn stays_climbable(round: Round, climber: Climber) {
+  claim round.problem.route(climber).is_at_top()
+  claim is_legal(
+    round.wall,
+    climber,
+    round.problem.route(climber).moves,
+    round.problem.route(climber).stances,
+  )
+
+  climb.chalk_never_hinders(round.problem.route(climber), round.wall)
+}
+
+pub table Refusal | message: Str {
+  not_dealt_in    | "You'll be dealt in on the next wall."
+  already_bid     | "You've already bid."
+  bidding_over    | "The bidding is over."
+  not_your_turn   | "It isn't your turn."
+}
+
+pub fn Round.new(problem: Problem, entrants: [Entrant]) -> Round {
+  Round { problem, wall: problem.wall, entrants }
+}
+
+pub fn Round.climber_of(self, player: Name) -> Climber? {
+  @entrants.first_where(entrant => entrant.player == player)?.climber
+}
+
+pub fn Round.turn_of(self, player: Name) -> read Turn? {
+  if @stage is :climbing(current) and current.bid.player == player { current } else { none }
+}
+
+// Those who are dealt in, but have no bid waiting.
+pub fn Round.undecided(self) -> List<Name> {
+  @entrants.map(entrant => entrant.player).filter(name => @waiting.all(bid => bid.player != name))
+}
+
+// Of two equal bids, the earlier one climbs first.
+pub fn Round.bid(edit self, player: Name, moves: MoveCount) fails Refusal {
+  climber = @climber_of(player) else fail Refusal.not_dealt_in
+  if @stage is not :bidding { fail Refusal.bidding_over }
+  if @waiting.any(bid => bid.player == player) { fail Refusal.already_bid }
+
+  place = @waiting.find_where(bid => bid.moves > moves) else @waiting.size
+  @waiting.insert(place, Bid { player, climber, moves })
+}
+
+// Whether the bidding or the turn has nothing left to wait for.
+pub fn Round.is_stage_done(self) -> Bool {
+  match @stage {
+    :bidding => @undecided().is_empty()
+    :climbing(current) => current.is_over() or @climber_of(current.bid.player) is none
+    :over => false
+  }
+}
+
+// Ends the bidding or the turn, wherever it has got to, and calls the next bidder to the wall.
+pub fn Round.advance(edit self) {
+  claim (@stage is :over) == (old @waiting).is_empty()
+  claim if @stage is :climbing(current) { old @waiting == [current.bid] + @waiting }
+  claim if old @stage is :climbing(ended) { identical(@finished, old @finished + [ended]) }
+
+  if @stage is :climbing(ended) {
+    @wall = ended.climb.chalked_wall()
+    @finished.push(ended)
+  }
+
+  @stage = if @waiting.is_empty() { :over } else { :climbing(Turn(@waiting.remove(0), @wall)) }
+}
+
+pub fn Round.make(edit self, player: Name, move: Move) {
+  if edit @stage is :climbing(current) and current.bid.player == player and not current.is_over() {
+    return current.make(move)
+  }
+
+  fail Refusal.not_your_turn
+}
+
+// A turn that has begun stays on record, since its chalk does.
+pub fn Round.withdraw(edit self, player: Name) {
+  @entrants.retain(entrant => entrant.player != player)
+  if @waiting.find_where(bid => bid.player == player) is some(at) { _ = @waiting.remove(at) }
+}
+
+pub fn Round.par(self, climber: Climber) -> Size { @problem.route(climber).moves.size }
+
+pub fn Round.points(self, done: Turn) -> Int {
+  claim (result > 0) == (done.climb.is_at_top() and done.climb.moves.size <= done.bid.moves)
+
+  done.points(@par(done.bid.climber))
+}
