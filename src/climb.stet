@@ -47,6 +47,11 @@ pub fn Climb.make(edit self, move: Move) fails MoveRefusal {
   @moves.push(move)
 }
 
+// The wall with only the flaws that a hand or a foot has felt on this climb.
+pub fn Climb.known_wall(self) -> Wall {
+  @wall.as_known(@stances.flat_map(held => Limb.all.map(limb => held.spot(limb))))
+}
+
 pub spec fn Climb.has_handled(self, spot: Spot) -> Bool {
   any held in @stances { held.left_hand == spot or held.right_hand == spot }
 }

@@ -59,3 +59,17 @@ pub fn Wall.spots(self) -> List<Spot> {
 
   spots
 }
+
+// The wall as it seems to someone who has felt only these spots.
+pub fn Wall.as_known(self, felt: [Spot]) -> Wall {
+  var known = copy self
+  for spot in @spots() {
+    if not felt.has(spot) and edit known.holds[spot.row][spot.column] is some(hold) {
+      hold.flaw = none
+    }
+  }
+
+  known
+}
+
+pub fn Wall.as_it_looks(self) -> Wall { @as_known([]) }
