@@ -10,7 +10,10 @@ pub type MoveCount = Int where 1 <= it <= 99
 
 pub data Seat { room: Name, player: Name }
 
-pub type Command = join(Seat) | quit
+// What a player can do during a game.
+pub type Action = look | bid(MoveCount)
+
+pub type Command = join(Seat) | start | act(Action) | quit
 
 // Returns none if the line isn't a command. Case doesn't matter.
 pub fn parse(line: [u8]) -> Command? {
@@ -18,6 +21,9 @@ pub fn parse(line: [u8]) -> Command? {
   match text.words().list() {
     ["join", player] => :join(Seat { room: "main", player: try Name.of(player) })
     ["join", player, room] => :join(Seat { room: try Name.of(room), player: try Name.of(player) })
+    ["start"] => :start
+    ["look"] => :act(:look)
+    ["bid", moves] => :act(:bid(try MoveCount.of(try moves.to_int())))
     ["quit"] => :quit
     else => none
   }
@@ -25,4 +31,6 @@ pub fn parse(line: [u8]) -> Command? {
 
 expect parse(" JOIN  Ann ") == :join(Seat { room: "main", player: "ann" })
 expect parse("join ann cave") == :join(Seat { room: "cave", player: "ann" })
+expect parse("bid 12") == :act(:bid(12))
+expect parse(each("bid", "bid 0", "bid -3", "bid 100", "bid 99999999999999999999")) is none
 expect parse(each("", "join", "join a b c", "join a\u{1b}b", "join abcdefghijklmnopq")) is none

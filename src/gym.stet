@@ -1,8 +1,9 @@
 // The state that all connections share: the rooms, and what each player has yet to be sent.
 import shared_state { SharedState, Table, Tx, Visitor }
 import tasks
-import ./command { Name, Seat }
+import ./command { Action, Name, Seat }
 import ./room { Room }
+import ./setter { Deal }
 
 // A player who falls further behind than this is disconnected.
 pub const max_outbox_size = 64 << 10
@@ -54,6 +55,18 @@ fn Gym.deliver(edit self, edit tx: Tx, room_name: Name) {
 pub fn Gym.join(edit self, edit tx: Tx, seat: Seat) {
   @rooms.get_or_insert(seat.room, Room()).join(seat.player)
   @outboxes.put(seat, Outbox {})
+  @deliver(edit tx, seat.room)
+}
+
+pub fn Gym.start_refusal(self, seat: Seat) -> Text? { @rooms.at(seat.room).start_refusal() }
+
+pub fn Gym.start(edit self, edit tx: Tx, seat: Seat, deals: [Deal]) {
+  @rooms.at_to_edit(seat.room).start(seat.player, deals)
+  @deliver(edit tx, seat.room)
+}
+
+pub fn Gym.act(edit self, edit tx: Tx, seat: Seat, action: Action) {
+  @rooms.at_to_edit(seat.room).act(seat.player, action)
   @deliver(edit tx, seat.room)
 }
 

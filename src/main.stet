@@ -10,17 +10,18 @@ import ./talk
 // Serves Chalk on the Boulder, a climbing game for two to six players.
 data Options is cli.Cli {
   listen: net.Address,  // where players connect
+  seed: u64?,           // gives every game the same walls and climbers, in place of random ones
 }
 
 fn main() {
-  Options { listen: address } = cli.read<Options>("chalk")
+  Options { listen: address, seed } = cli.read<Options>("chalk")
   with Shared = gym.new() {
     has_listened = listener.serve(
       address.host,
       address.port,
       talk.options,
       port => Console.line("listening on {address.line_with_port(port)}"),
-      connection => talk.handle_connection(edit connection),
+      connection => talk.handle_connection(edit connection, seed),
       talk.send_goodbye,
     )
     if not has_listened { tasks.quit(1) }

@@ -3,7 +3,7 @@ import tasks
 import server/scenarios { checkpoint, close, send_sigterm, write_bytes }
 
 fn with_server(scenario: fn()) {
-  scenarios.run(main, settings: ["--listen", "127.0.0.1:8090"], scenario)
+  scenarios.run(main, settings: ["--listen", "127.0.0.1:8090", "--seed", "1"], scenario)
 }
 
 // Sends a line on the named connection, and returns what arrives within a second.
@@ -42,6 +42,28 @@ test "of seven who join at once, six get a seat" with scenarios {
     replies = simulate(only: [], () => tasks.map_index(7, i => join("p{i}")))
     expect replies.count(reply => reply.contains("Welcome")) == 6
     expect replies.count(reply => reply.contains("That room is full.")) == 1
+  })
+}
+
+test "when two players start at once, there's one game" with scenarios {
+  with_server(() => {
+    names = ["ann", "bob"]
+    for name in names { _ = join(name) }
+    replies =
+      simulate(only: [], () => tasks.map(names, name => send(name, "start") + receive(name)))
+    for reply in replies { expect reply.count("=== Wall 1 of 3 ===") == 1 }
+    expect replies.count(reply => reply.contains("A game is already under way.")) == 1
+  })
+}
+
+test "players who bid at once all hear the same order" with scenarios {
+  with_server(() => {
+    for i in 0..3 { _ = join("p{i}") }
+    _ = send("p0", "start")
+    replies = simulate(only: [], () => tasks.map_index(3, i => send("p{i}", "bid {12 - i}")))
+    for i, reply in replies {
+      expect (reply + receive("p{i}")).count("The bids: p2 10, p1 11, p0 12.") == 1
+    }
   })
 }
 

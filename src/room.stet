@@ -1,7 +1,12 @@
-// A room of players, and what each of them is told.
-import ./command { Name }
+// A room of players, the game that they play, and what each of them is told.
+import ./command { Action, MoveCount, Name }
+import ./report
+import ./round { Entrant, Round }
+import ./setter { Deal }
 
+pub const min_players = 2
 pub const max_players = 6
+pub const walls_per_game = 3
 
 // Text for one player, without its last newline.
 pub data Notice { to: Name, text: Text }
@@ -13,7 +18,9 @@ pub table JoinRefusal | message: Str {
 
 data Player { name: Name }
 
-pub type Room { players: List<Player> = [], notices: List<Notice> = [] }
+data Game { round: Round, upcoming: List<Deal> }
+
+pub type Room { players: List<Player> = [], game: Game? = none, notices: List<Notice> = [] }
   claim @players.size <= max_players
 
 pub fn Room.new() -> Room { Room {} }
@@ -29,15 +36,93 @@ fn Room.tell_everyone(edit self, text: Str) {
   for player in @players { @notices.push(Notice { to: player.name, text }) }
 }
 
+// Tells one player one thing, and the others another.
+fn Room.tell_each(edit self, name: Name, own: Str, others: Str) {
+  for player in @players {
+    @notices.push(Notice { to: player.name, text: if player.name == name { own } else { others } })
+  }
+}
+
 pub fn Room.join(edit self, name: Name) {
   if @players.any(player => player.name == name) { fail JoinRefusal.name_taken }
   if @players.size >= max_players { fail JoinRefusal.room_full }
   @tell_everyone("{name} joins.")
   @players.push(Player { name })
   @tell(name, "Welcome, {name}. Here: {@players.map(player => player.name).join(", ")}.")
+  if @game is none {
+    @tell(name, "Once there are {min_players} to {max_players} of you, anyone can type: start")
+  } else {
+    @tell(name, "A game is under way. You'll be dealt in on the next wall.")
+  }
 }
 
 pub fn Room.leave(edit self, name: Name) {
   @players.retain(player => player.name != name)
   @tell_everyone("{name} leaves.")
+  edit game = @game else return
+  game.round.withdraw(name)
+  @advance_if_done()
+}
+
+// Why a game can't start now, or none if it can.
+pub fn Room.start_refusal(self) -> Text? {
+  if @game is not none { return "A game is already under way." }
+  if @players.size < min_players { "It takes at least {min_players} players." } else { none }
+}
+
+pub fn Room.start(edit self, name: Name, deals: [Deal]) {
+  require deals.size == walls_per_game
+
+  if @start_refusal() is some(refusal) { return @tell(name, refusal) }
+  @tell_everyone("{name} starts a game.")
+  @begin_round(deals)
+}
+
+// Deals the first of these walls to everyone who's here.
+fn Room.begin_round(edit self, deals: [Deal]) {
+  deal = deals[0]
+  entrants = List.filled_by(@players.size, i => {
+    Entrant { player: @players[i].name, climber: deal.climbers[i] }
+  })
+
+  round = Round(deal.problem, entrants)
+  @tell_everyone("\n=== Wall {walls_per_game - deals.size + 1} of {walls_per_game} ===")
+  for entrant in entrants {
+    @tell(entrant.player, report.briefing(round, entrant.player))
+  }
+
+  @game = Game { round, upcoming: deals[1..] }
+}
+
+fn Room.round(self) -> edit Round { (@game else panic("no game is under way")).round }
+
+pub fn Room.act(edit self, name: Name, action: Action) {
+  if @game is none { return @tell(name, "No game is under way. Type: start") }
+  match action {
+    :look => @tell(name, report.look(@round(), name))
+    :bid(moves) => @bid(name, moves)
+  }
+
+  @advance_if_done()
+}
+
+fn Room.bid(edit self, name: Name, moves: MoveCount) {
+  @round().bid(name, moves) catch refusal { return @tell(name, refusal.message) }
+  @tell_each(name, "You bid {moves}.", "{name} has bid.")
+}
+
+fn Room.advance_if_done(edit self) {
+  if @round().is_stage_done() { @advance() }
+}
+
+// Ends the bidding or the turn, and begins whatever comes next.
+fn Room.advance(edit self) {
+  if @round().stage is :bidding { @tell_everyone(report.bids(@round())) }
+  @round().advance()
+  if @round().stage is :climbing(turn) {
+    name = turn.bid.player
+    @tell_each(name, report.look(@round(), name), "{name} is on the wall.")
+  } else {
+    @game = none
+  }
 }

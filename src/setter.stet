@@ -53,6 +53,19 @@ pub fn set_problem(edit rng: Rng) -> Problem {
   }
 }
 
+// A wall, and the order in which climbers are dealt for it.
+pub data Deal { problem: Problem, climbers: List<Climber> }
+
+pub fn deal_walls(seed: u64, count: Size) -> List<Deal> {
+  var rng = random.new(seed), deals = List<Deal>()
+  for _ in 0..count {
+    problem = set_problem(edit rng)
+    deals.push(Deal { problem, climbers: rng.sample(Climber.all, Climber.all.size) })
+  }
+
+  deals
+}
+
 fn scatter_holds(edit rng: Rng) -> wall.Grid {
   var holds = wall.bare_grid
   for row in 1..rows - 1 {

@@ -1,10 +1,13 @@
 // Handles one connection: it reads the player's lines, and sends what's in their outbox.
+import cores
 import net
 import shared_state
 import tasks
 import server/listener
 import ./command { Seat }
 import ./gym { Shared }
+import ./room
+import ./setter
 
 const max_line_size = 256
 
@@ -28,11 +31,11 @@ fn leave(seat: Seat) {
   shared_state.change(Shared, (state, tx) => state.leave(edit tx, seat))
 }
 
-pub fn handle_connection(edit connection: listener.Connection) {
+pub fn handle_connection(edit connection: listener.Connection, seed: u64?) {
   connection.send("Chalk on the Boulder\n{join_hint}")
   member = admit(edit connection) else return connection.send("Bye.\n")
   connection.idle_timeout = seated_idle_timeout
-  play(edit connection, member.seat)
+  play(edit connection, member.seat, seed)
 }
 
 // Reads lines until the player has a seat. Returns none if they quit first.
@@ -54,7 +57,7 @@ fn admit(edit connection: listener.Connection) -> Member? {
   }
 }
 
-fn play(edit connection: listener.Connection, seat: Seat) {
+fn play(edit connection: listener.Connection, seat: Seat, seed: u64?) {
   loop {
     outbox = shared_state.change(Shared, (state, _) => state.take_outbox(seat))
     connection.send(outbox.text)
@@ -71,10 +74,27 @@ fn play(edit connection: listener.Connection, seat: Seat) {
     // A typo mustn't cost a player their game, so a bad line doesn't end the connection.
     match command.parse(line) {
       some(:join(_)) => connection.send("You've already joined.\n")
+      some(:start) => start_game(edit connection, seat, seed)
+      some(:act(action)) => {
+        shared_state.change(Shared, (state, tx) => state.act(edit tx, seat, action))
+      }
       some(:quit) => return connection.send("Bye.\n")
       none => connection.send("That isn't a command.\n")
     }
   }
+}
+
+// Setting the walls takes about a tenth of a second, so it's done off the core that serves players.
+fn start_game(edit connection: listener.Connection, seat: Seat, fixed_seed: u64?) {
+  if shared_state.read(Shared, state => state.start_refusal(seat)) is some(refusal) {
+    return connection.send("{refusal}\n")
+  }
+
+  connection.flush()
+  seed = fixed_seed else Random.bytes(8).load_le64(0)
+  deals = cores.compute(() => setter.deal_walls(seed, room.walls_per_game))
+    else return connection.send("The server can't set walls just now. Try again.\n")
+  shared_state.change(Shared, (state, tx) => state.start(edit tx, seat, deals))
 }
 
 pub fn send_goodbye(socket: net.Conn, reason: listener.EndReason) {
