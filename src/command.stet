@@ -1,4 +1,6 @@
 // Reads the lines that players type.
+import ./stance { Limb, Move }
+import ./wall { Spot }
 
 // The name of a player or a room. Others see it, so it can't hold spaces or control characters.
 pub type Name = Text where 1 <= it.size <= 16 and it.bytes.all(byte => is_name_byte(byte))
@@ -11,7 +13,7 @@ pub type MoveCount = Int where 1 <= it <= 99
 pub data Seat { room: Name, player: Name }
 
 // What a player can do during a game.
-pub type Action = look | bid(MoveCount)
+pub type Action = look | bid(MoveCount) | move(Move) | drop
 
 pub type Command = join(Seat) | start | act(Action) | quit
 
@@ -24,13 +26,21 @@ pub fn parse(line: [u8]) -> Command? {
     ["start"] => :start
     ["look"] => :act(:look)
     ["bid", moves] => :act(:bid(try MoveCount.of(try moves.to_int())))
+    ["drop"] => :act(:drop)
     ["quit"] => :quit
+    [limb, spot] => :act(:move(try parse_move(limb, spot)))
     else => none
   }
 }
 
+fn parse_move(code: Str, spot: Str) -> Move? {
+  Move { limb: try Limb.all.first_where(limb => limb.code == code), to: try Spot.from_name(spot) }
+}
+
 expect parse(" JOIN  Ann ") == :join(Seat { room: "main", player: "ann" })
 expect parse("join ann cave") == :join(Seat { room: "cave", player: "ann" })
+expect parse("RF b10") == :act(:move(Move { limb: :right_foot, to: Spot { column: 1, row: 9 } }))
+expect parse(each("lh", "lh z9", "knee c4", "lh c4 rh e4")) is none
 expect parse("bid 12") == :act(:bid(12))
 expect parse(each("bid", "bid 0", "bid -3", "bid 100", "bid 99999999999999999999")) is none
 expect parse(each("", "join", "join a b c", "join a\u{1b}b", "join abcdefghijklmnopq")) is none

@@ -1,7 +1,8 @@
 // What players are told about a round. Nothing here gives away a bid or a climb before its time.
 import ./command { Name }
 import ./round { Round }
-import ./stance { start }
+import ./stance { Move, start }
+import ./turn { Turn }
 import ./view
 
 // The round as this player may see it.
@@ -37,4 +38,29 @@ pub fn briefing(round: Round, player: Name) -> Text {
 pub fn bids(round: Round) -> Text {
   if round.waiting.is_empty() { return "Nobody bid." }
   "The bids: {round.waiting.map(bid => "{bid.player} {bid.moves}").join(", ")}."
+}
+
+// What a climber is told after moving.
+pub fn after_move(round: Round, turn: Turn, move: Move) -> Text {
+  if turn.climb.is_at_top() { return "Top! You kept your bid." }
+  felt = view.feel(turn.climb.wall, move.to)
+  "{felt}\n{if turn.is_over() { "You're out of moves." } else { look(round, turn.bid.player) }}"
+}
+
+// The wall's secrets and everyone's points. This is only for when the round is over.
+pub fn results(round: Round, player: Name) -> Text {
+  climber = round.climber_of(player)
+  var lines: List<Text> = ["\nThe wall as it really was:", view.picture(round.wall, climber, none)]
+  if climber is some(own) {
+    lines.push("Your shortest route: {view.list_moves(round.problem.route(own).moves)}")
+  }
+
+  for turn in round.finished {
+    outcome = if turn.climb.is_at_top() { "kept" } else { "missed" }
+    points = round.points(turn).with_noun("point", "points")
+    par = round.par(turn.bid.climber)
+    lines.push("{turn.bid.player} {outcome} a bid of {turn.bid.moves} (shortest {par}): {points}.")
+  }
+
+  lines.join("\n")
 }

@@ -1,8 +1,10 @@
 // A room of players, the game that they play, and what each of them is told.
 import ./command { Action, MoveCount, Name }
 import ./report
-import ./round { Entrant, Round }
+import ./round { Entrant, Refusal, Round }
 import ./setter { Deal }
+import ./stance { Move, MoveRefusal }
+import ./view
 
 pub const min_players = 2
 pub const max_players = 6
@@ -16,7 +18,7 @@ pub table JoinRefusal | message: Str {
   room_full           | "That room is full. Pick another with: join NAME ROOM"
 }
 
-data Player { name: Name }
+data Player { name: Name, points: Int = 0 }
 
 data Game { round: Round, upcoming: List<Deal> }
 
@@ -26,6 +28,8 @@ pub type Room { players: List<Player> = [], game: Game? = none, notices: List<No
 pub fn Room.new() -> Room { Room {} }
 
 pub fn Room.is_empty(self) -> Bool { @players.is_empty() }
+
+fn Room.names(self) -> List<Name> { @players.map(player => player.name) }
 
 // Returns what players have to be told, in order, and forgets it.
 pub fn Room.take_notices(edit self) -> List<Notice> { replace(edit @notices, []) }
@@ -48,7 +52,7 @@ pub fn Room.join(edit self, name: Name) {
   if @players.size >= max_players { fail JoinRefusal.room_full }
   @tell_everyone("{name} joins.")
   @players.push(Player { name })
-  @tell(name, "Welcome, {name}. Here: {@players.map(player => player.name).join(", ")}.")
+  @tell(name, "Welcome, {name}. Here: {@names().join(", ")}.")
   if @game is none {
     @tell(name, "Once there are {min_players} to {max_players} of you, anyone can type: start")
   } else {
@@ -101,6 +105,8 @@ pub fn Room.act(edit self, name: Name, action: Action) {
   match action {
     :look => @tell(name, report.look(@round(), name))
     :bid(moves) => @bid(name, moves)
+    :move(move) => @move(name, move)
+    :drop => return @drop(name)
   }
 
   @advance_if_done()
@@ -111,18 +117,63 @@ fn Room.bid(edit self, name: Name, moves: MoveCount) {
   @tell_each(name, "You bid {moves}.", "{name} has bid.")
 }
 
+fn Room.move(edit self, name: Name, move: Move) {
+  @round().make(name, move) catch e {
+    return @tell(name, match e {
+      Refusal(refusal) => refusal.message
+      MoveRefusal(refusal) => view.explain(move, refusal)
+    })
+  }
+
+  turn = @round().turn_of(name) else panic("a move doesn't end the stage")
+  @tell(name, report.after_move(@round(), turn, move))
+}
+
+fn Room.drop(edit self, name: Name) {
+  if @round().turn_of(name) is none { return @tell(name, Refusal.not_your_turn.message) }
+  @advance()
+}
+
 fn Room.advance_if_done(edit self) {
   if @round().is_stage_done() { @advance() }
 }
 
 // Ends the bidding or the turn, and begins whatever comes next.
 fn Room.advance(edit self) {
-  if @round().stage is :bidding { @tell_everyone(report.bids(@round())) }
-  @round().advance()
-  if @round().stage is :climbing(turn) {
-    name = turn.bid.player
-    @tell_each(name, report.look(@round(), name), "{name} is on the wall.")
-  } else {
-    @game = none
+  match @round().stage {
+    :bidding => @tell_everyone(report.bids(@round()))
+    :climbing(turn) => @tell_everyone("{turn.bid.player} is off the wall.")
+    :over => panic("a round that's over is replaced at once")
   }
+
+  @round().advance()
+  if @round().stage is :over { return @finish_round() }
+  for name in @names() { @tell(name, report.look(@round(), name)) }
+}
+
+fn Room.finish_round(edit self) {
+  Game { round, upcoming } = @game.take() else panic("no game is under way")
+  for name in @names() { @tell(name, report.results(round, name)) }
+  for edit player in @players { player.points += round.points_of(player.name) }
+
+  ranked = @players.sorted_by(player => -player.points)
+  @tell_everyone("Scores: {ranked.map(player => "{player.name} {player.points}").join(", ")}.")
+  if upcoming.is_empty() or @players.size < min_players {
+    @finish_game()
+  } else {
+    @begin_round(upcoming)
+  }
+}
+
+fn Room.finish_game(edit self) {
+  best = @players.map(player => player.points).max() else return
+  winners = @players.filter(player => player.points == best).map(player => player.name)
+  verdict = match winners {
+    _ if best == 0 => "The wall wins."
+    [winner] => "{winner} wins!"
+    else => "{winners.join(" and ")} share the win!"
+  }
+
+  @tell_everyone("Game over. {verdict} To play again, type: start")
+  for edit player in @players { player.points = 0 }
 }

@@ -52,7 +52,8 @@ test "bids are revealed together, and the boldest is called" {
   expect room.told("bob") == "ann has bid."
   expect room.ask("bob", "look").ends_with("Yet to bid: bob.")
   expect room.ask("bob", "bid 9").ends_with("Your turn: 9 moves left.")
-  expect room.told("ann") == "bob has bid.\nThe bids: bob 9, ann 12.\nbob is on the wall."
+  expect room.told("ann") == "bob has bid.\nThe bids: bob 9, ann 12.\n{room.ask("ann", "look")}"
+  expect room.told("ann").ends_with("bob is on the wall.")
 }
 
 test "the bidding doesn't wait for someone who left, or who came late" {
@@ -63,4 +64,100 @@ test "the bidding doesn't wait for someone who left, or who came late" {
   room.enter("bob", "bid 8")
   room.leave("cat")
   expect room.told("dan").contains("The bids: bob 8, ann 9.")
+}
+
+fn Room.shortest(self, name: Name) -> List<Move> {
+  @round().problem.route(@round().climber_of(name) else panic("not dealt in")).moves
+}
+
+fn Room.top_out(edit self, name: Name) {
+  for move in @shortest(name) { @enter(name, move.name()) }
+}
+
+// Ann is on the wall with 3 moves, and Bob is next with 20.
+fn ann_climbing() -> Room {
+  var room = playing(["ann", "bob"])
+  room.enter("ann", "bid 3")
+  room.enter("bob", "bid 20")
+  room
+}
+
+test "a climber finds a bad hold, and runs out of moves" {
+  var room = ann_climbing()
+  expect room.ask("bob", each("lh c4", "drop")) == "It isn't your turn."
+  expect room.ask("ann", "lh d4").starts_with("d4 is greasy!")
+  expect room.ask("ann", "rh e4")
+    == "Without your right hand, your holds bear only 57 of your 60 kg."
+  expect room.ask("ann", "lh c4").ends_with("Your turn: 1 move left.")
+  expect room.ask("ann", "lf c2").contains("You're out of moves.\nann is off the wall.")
+  expect room.told("bob").contains(" 4  .     .    *U    *H     U  ")
+  expect room.ask("bob", "lh d4").starts_with("d4 is as good as it looks.")
+}
+
+test "a rival is told the same whatever the secret bid" {
+  var low = playing(["ann", "bob"]), high = playing(["ann", "bob"])
+  low.enter("ann", "bid 3")
+  high.enter("ann", "bid 30")
+  expect low.told("bob") == high.told("bob")
+  expect low.ask("bob", "look") == high.ask("bob", "look")
+}
+
+test "a rival is told the same about two climbs that leave the same chalk" {
+  var rooms = [ann_climbing(), ann_climbing()]
+  for i, lines in [["lh d4", "look", "lh c4", "lf c2"], ["rh c4", "lh a1", "lh d4", "drop"]] {
+    for line in lines {
+      rooms[i].enter("bob", "look")
+      rooms[i].enter("ann", line)
+    }
+  }
+
+  expect rooms[0].told("bob") == rooms[1].told("bob")
+}
+
+test "points add up over three walls, and the next game starts from nothing" {
+  var room = playing(["ann", "bob"])
+  for _ in 0..walls_per_game {
+    room.enter("ann", "bid {room.shortest("ann").size}")
+    room.enter("bob", "bid {room.shortest("bob").size + 2}")
+    room.top_out("ann")
+    room.top_out("bob")
+  }
+
+  expect room.told("bob").contains("Scores: ann 13, bob 8.\n\n=== Wall 2 of 3 ===")
+  expect room.told("bob").contains("Scores: ann 39, bob 24.\nGame over. ann wins!")
+  expect room.start_refusal() is none and room.players.all(player => player.points == 0)
+}
+
+test "equal scores share the win, unless nobody scored" {
+  var room = playing(["ann", "bob"])
+  is_topped = each(true, false)
+  orders: List<List<Name>> = [["ann", "bob"], ["bob", "ann"], ["ann", "bob"]]
+  for i, order in orders {
+    for name in order { room.enter(name, "bid 50") }
+    for name in order {
+      if is_topped and i < 2 { room.top_out(name) } else { room.enter(name, "drop") }
+    }
+  }
+
+  expect room.told("ann")
+    .contains(if is_topped { "ann and bob share the win!" } else { "The wall wins." })
+}
+
+test "when a climber leaves, the next is called, and a lone player's wall is the last" {
+  var room = ann_climbing()
+  room.leave("ann")
+  expect room.told("bob").ends_with("Your turn: 20 moves left.")
+  room.top_out("bob")
+  expect room.told("bob").contains("Game over. bob wins!")
+}
+
+test "someone who takes a leaver's name gets none of their points, and plays the next wall" {
+  var room = playing(["ann", "bob"])
+  room.enter("ann", "bid 19")
+  room.enter("bob", "bid 20")
+  room.top_out("ann")
+  room.leave("ann")
+  room.join("ann")
+  expect room.ask("bob", "drop").contains("Scores: bob 0, ann 0.")
+  expect room.told("ann").contains("You are the gibbon")
 }

@@ -127,3 +127,18 @@ pub fn Round.points(self, done: Turn) -> Int {
 
   done.points(@par(done.bid.climber))
 }
+
+// Someone who left and came back under the same name starts again from nothing.
+pub fn Round.points_of(self, player: Name) -> Int {
+  claim (result > 0) == (@climber_of(player) is not none and @has_kept_bid(player))
+
+  if @climber_of(player) is none { return 0 }
+  kept = @finished.first_where(done => done.bid.player == player and done.climb.is_at_top())
+  @points(kept else return 0)
+}
+
+spec fn Round.has_kept_bid(self, player: Name) -> Bool {
+  any done in @finished {
+    done.bid.player == player and done.climb.is_at_top() and done.climb.moves.size <= done.bid.moves
+  }
+}
