@@ -7,13 +7,15 @@ pub type Name = Text where 1 <= it.size <= 16 and it.bytes.all(byte => is_name_b
 
 fn is_name_byte(byte: u8) -> Bool { byte is 'a'..='z' | '0'..='9' | '-' | '_' }
 
+pub const max_bid = 99
+
 // The size of a bid.
-pub type MoveCount = Int where 1 <= it <= 99
+pub type MoveCount = Int where 1 <= it <= max_bid
 
 pub data Seat { room: Name, player: Name }
 
 // What a player can do during a game.
-pub type Action = look | bid(MoveCount) | move(Move) | drop
+pub type Action = look | rehearse(Move) | undo | bid(MoveCount) | move(Move) | drop
 
 pub type Command = join(Seat) | start | act(Action) | quit
 
@@ -25,6 +27,8 @@ pub fn parse(line: [u8]) -> Command? {
     ["join", player, room] => :join(Seat { room: try Name.of(room), player: try Name.of(player) })
     ["start"] => :start
     ["look"] => :act(:look)
+    ["try", limb, spot] => :act(:rehearse(try parse_move(limb, spot)))
+    ["undo"] => :act(:undo)
     ["bid", moves] => :act(:bid(try MoveCount.of(try moves.to_int())))
     ["drop"] => :act(:drop)
     ["quit"] => :quit

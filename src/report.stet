@@ -1,17 +1,31 @@
 // What players are told about a round. Nothing here gives away a bid or a climb before its time.
+import ./climb { Climb }
 import ./command { Name }
 import ./round { Round }
-import ./stance { Move, start }
-import ./turn { Turn }
+import ./stance { Move }
 import ./view
 
 // The round as this player may see it.
 pub fn look(round: Round, player: Name) -> Text {
   if round.turn_of(player) is some(turn) {
-    return "{view.climb_view(turn.climb)}\nYour turn: {turn.moves_left().with_noun("move", "moves")} left."
+    left = turn.moves_left().with_noun("move", "moves")
+    return "{view.climb_view(turn.climb)}\n{plan_line(round, player)}Your turn: {left} left."
   }
 
   "{view.picture(round.wall.as_it_looks(), round.climber_of(player), none)}\n{status(round)}"
+}
+
+fn plan_line(round: Round, player: Name) -> Text {
+  moves = (round.entrant(player) else return "").plan.moves
+  if moves.is_empty() { "" } else { "Your plan: {view.list_moves(moves)}\n" }
+}
+
+pub fn rehearsal(round: Round, player: Name) -> Text {
+  entrant = round.entrant(player) else panic("only an entrant rehearses")
+  climb = entrant.plan.rehearsed(round.wall, entrant.climber)
+  count = climb.moves.size.with_noun("move", "moves")
+  verdict = if climb.is_at_top() { "to the top, if the holds are as they look" } else { "so far" }
+  "{view.climb_view(climb)}\n{plan_line(round, player)}Rehearsed: {count} {verdict}."
 }
 
 fn status(round: Round) -> Text {
@@ -23,14 +37,15 @@ fn status(round: Round) -> Text {
 }
 
 pub fn briefing(round: Round, player: Name) -> Text {
-  climber = round.climber_of(player) else return look(round, player)
+  climber = round.climber_of(player) else panic("only an entrant is briefed")
   var lines = round.entrants.map(entrant => {
     who = if entrant.player == player { "You are" } else { "{entrant.player} is" }
     "{who} {view.describe_climber(entrant.climber)}."
   })
 
-  lines.push(view.picture(round.wall.as_it_looks(), climber, start))
-  lines.push("How few moves will it take you to get a hand to the top? Type: bid N")
+  lines.push(view.climb_view(Climb(round.wall, climber)))
+  lines.push("In how few moves can you get a hand to the top? Rehearse with: try LIMB HOLD")
+  lines.push("When you're ready: bid N")
   lines.join("\n")
 }
 
@@ -41,10 +56,11 @@ pub fn bids(round: Round) -> Text {
 }
 
 // What a climber is told after moving.
-pub fn after_move(round: Round, turn: Turn, move: Move) -> Text {
+pub fn after_move(round: Round, player: Name, move: Move) -> Text {
+  turn = round.turn_of(player) else panic("only a climber moves")
   if turn.climb.is_at_top() { return "Top! You kept your bid." }
   felt = view.feel(turn.climb.wall, move.to)
-  "{felt}\n{if turn.is_over() { "You're out of moves." } else { look(round, turn.bid.player) }}"
+  "{felt}\n{if turn.is_over() { "You're out of moves." } else { look(round, player) }}"
 }
 
 // The wall's secrets and everyone's points. This is only for when the round is over.

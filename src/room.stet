@@ -1,5 +1,6 @@
 // A room of players, the game that they play, and what each of them is told.
 import ./command { Action, MoveCount, Name }
+import ./plan { PlanTooLong }
 import ./report
 import ./round { Entrant, Refusal, Round }
 import ./setter { Deal }
@@ -102,36 +103,42 @@ fn Room.round(self) -> edit Round { (@game else panic("no game is under way")).r
 
 pub fn Room.act(edit self, name: Name, action: Action) {
   if @game is none { return @tell(name, "No game is under way. Type: start") }
+  @perform(name, action) catch e {
+    @tell(name, match e {
+      Refusal(refusal) => refusal.message
+      MoveRefusal(refusal) => view.explain(refusal)
+      PlanTooLong(_) => "Your plan is already as long as the highest bid."
+    })
+  }
+}
+
+// An action that fails has changed nothing.
+fn Room.perform(edit self, name: Name, action: Action) {
   match action {
     :look => @tell(name, report.look(@round(), name))
-    :bid(moves) => @bid(name, moves)
-    :move(move) => @move(name, move)
-    :drop => return @drop(name)
+    :rehearse(move) => {
+      @round().rehearse(name, move)
+      @tell(name, report.rehearsal(@round(), name))
+    }
+    :undo => {
+      @round().undo(name)
+      @tell(name, report.rehearsal(@round(), name))
+    }
+    :bid(moves) => {
+      @round().bid(name, moves)
+      @tell_each(name, "You bid {moves}.", "{name} has bid.")
+    }
+    :move(move) => {
+      @round().make(name, move)
+      @tell(name, report.after_move(@round(), name, move))
+    }
+    :drop => {
+      if @round().turn_of(name) is none { fail Refusal.not_your_turn }
+      return @advance()
+    }
   }
 
   @advance_if_done()
-}
-
-fn Room.bid(edit self, name: Name, moves: MoveCount) {
-  @round().bid(name, moves) catch refusal { return @tell(name, refusal.message) }
-  @tell_each(name, "You bid {moves}.", "{name} has bid.")
-}
-
-fn Room.move(edit self, name: Name, move: Move) {
-  @round().make(name, move) catch e {
-    return @tell(name, match e {
-      Refusal(refusal) => refusal.message
-      MoveRefusal(refusal) => view.explain(move, refusal)
-    })
-  }
-
-  turn = @round().turn_of(name) else panic("a move doesn't end the stage")
-  @tell(name, report.after_move(@round(), turn, move))
-}
-
-fn Room.drop(edit self, name: Name) {
-  if @round().turn_of(name) is none { return @tell(name, Refusal.not_your_turn.message) }
-  @advance()
 }
 
 fn Room.advance_if_done(edit self) {

@@ -86,8 +86,7 @@ test "a climber finds a bad hold, and runs out of moves" {
   var room = ann_climbing()
   expect room.ask("bob", each("lh c4", "drop")) == "It isn't your turn."
   expect room.ask("ann", "lh d4").starts_with("d4 is greasy!")
-  expect room.ask("ann", "rh e4")
-    == "Without your right hand, your holds bear only 57 of your 60 kg."
+  expect room.ask("ann", "rh e4") == "Your other three holds bear only 57 of your 60 kg."
   expect room.ask("ann", "lh c4").ends_with("Your turn: 1 move left.")
   expect room.ask("ann", "lf c2").contains("You're out of moves.\nann is off the wall.")
   expect room.told("bob").contains(" 4  .     .    *U    *H     U  ")
@@ -160,4 +159,30 @@ test "someone who takes a leaver's name gets none of their points, and plays the
   room.join("ann")
   expect room.ask("bob", "drop").contains("Scores: bob 0, ann 0.")
   expect room.told("ann").contains("You are the gibbon")
+}
+
+test "a rehearsal is private, leaves no chalk, and gives no flaw away" {
+  var room = playing(["ann", "bob"])
+  _ = room.ask("ann", "try lh d4")
+  expect room.ask("ann", "try rh e4")
+    .ends_with("Your plan: lh d4, rh e4\nRehearsed: 2 moves so far.")
+  expect room.told("ann").contains(" Hlh ") and room.told("bob") == ""
+  expect room.ask("ann", "try lf a1") == "There's no hold there."
+  expect room.ask("ann", "undo").ends_with("Your plan: lh d4\nRehearsed: 1 move so far.")
+
+  room.enter("bob", "bid 20")
+  expect room.ask("ann", "bid 9").ends_with("Your plan: lh d4\nYour turn: 9 moves left.")
+  expect room.ask("ann", each("undo", "try lh c4")).starts_with("It's too late to rehearse.")
+  room.enter("ann", "drop")
+  expect room.round().wall.chalk == Set.of([samples.at("c3"), samples.at("e3")])
+}
+
+test "a plan can reach the top, and can't shrink below nothing or grow without end" {
+  var room = playing(["ann", "bob"])
+  expect room.ask("ann", "undo").ends_with("Rehearsed: 0 moves so far.")
+  for move in room.shortest("ann") { room.enter("ann", "try {move.name()}") }
+  expect room.told("ann").ends_with("to the top, if the holds are as they look.")
+
+  for i in 0..99 { room.enter("bob", "try lh c{4 - i % 2}") }
+  expect room.ask("bob", "try lh c3") == "Your plan is already as long as the highest bid."
 }

@@ -2,12 +2,13 @@
 import ./climb { is_legal }
 import ./climber { Climber }
 import ./command { MoveCount, Name }
+import ./plan { Plan }
 import ./setter { Problem }
 import ./stance { Move }
 import ./turn { Bid, Turn }
 import ./wall { Spot, Wall }
 
-pub data Entrant { player: Name, climber: Climber }
+pub data Entrant { player: Name, climber: Climber, plan: Plan = Plan() }
 
 pub type Stage = bidding | climbing(Turn) | over
 
@@ -54,19 +55,35 @@ pub table Refusal | message: Str {
   already_bid     | "You've already bid."
   bidding_over    | "The bidding is over."
   not_your_turn   | "It isn't your turn."
+  on_the_wall     | "It's too late to rehearse. You're on the wall, and every move counts."
 }
 
 pub fn Round.new(problem: Problem, entrants: [Entrant]) -> Round {
   Round { problem, wall: problem.wall, entrants }
 }
 
-pub fn Round.climber_of(self, player: Name) -> Climber? {
-  @entrants.first_where(entrant => entrant.player == player)?.climber
+pub fn Round.entrant(self, player: Name) -> read Entrant? {
+  @entrants.first_where(entrant => entrant.player == player)
 }
+
+pub fn Round.climber_of(self, player: Name) -> Climber? { @entrant(player)?.climber }
 
 pub fn Round.turn_of(self, player: Name) -> read Turn? {
   if @stage is :climbing(current) and current.bid.player == player { current } else { none }
 }
+
+// The player's position in `entrants`, if they may change their plan.
+fn Round.planner(self, player: Name) -> Int fails Refusal {
+  if @turn_of(player) is not none { fail Refusal.on_the_wall }
+  @entrants.find_where(entrant => entrant.player == player) else fail Refusal.not_dealt_in
+}
+
+pub fn Round.rehearse(edit self, player: Name, move: Move) {
+  edit entrant = @entrants[@planner(player)]
+  entrant.plan.add(@wall, entrant.climber, move)
+}
+
+pub fn Round.undo(edit self, player: Name) { @entrants[@planner(player)].plan.undo() }
 
 // Those who are dealt in, but have no bid waiting.
 pub fn Round.undecided(self) -> List<Name> {

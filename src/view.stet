@@ -87,14 +87,12 @@ pub fn feel(face: Wall, spot: Spot) -> Text {
   }
 }
 
-pub fn explain(move: Move, refusal: MoveRefusal) -> Text {
+pub fn explain(refusal: MoveRefusal) -> Text {
   match refusal {
-    :no_hold => "There's no hold at {move.to.name()}."
-    :taken(limb) => "Your {limb.title} is on {move.to.name()}."
-    :out_of_reach(limb) => "{move.to.name()} is too far from your {limb.title}."
+    :no_hold => "There's no hold there."
+    :taken(limb) => "Your {limb.title} is on that hold."
+    :out_of_reach(limb) => "That's too far from your {limb.title}."
     :not_upright => "Both feet have to stay below both hands."
-    :too_heavy(borne) => {
-      "Without your {move.limb.title}, your holds bear only {borne} of your {weight} kg."
-    }
+    :too_heavy(borne) => "Your other three holds bear only {borne} of your {weight} kg."
   }
 }

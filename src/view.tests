@@ -1,4 +1,4 @@
-import ./samples { at, climbed, ladder, move, moves, put }
+import ./samples { at, climbed, ladder, moves, put }
 import ./wall { Hold }
 
 fn flawed_ladder() -> Wall {
@@ -41,4 +41,4 @@ test "from the ground, a flawed wall looks just like a sound one" {
 
 expect feel(flawed_ladder(), at("c4")) == "c4 is greasy! It bears half of what it should."
 expect feel(flawed_ladder(), at("c5")) == "c5 is as good as it looks."
-expect explain(move("lh c9"), :out_of_reach(:left_foot)) == "c9 is too far from your left foot."
+expect explain(:out_of_reach(:left_foot)) == "That's too far from your left foot."
