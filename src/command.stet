@@ -17,7 +17,7 @@ pub data Seat { room: Name, player: Name }
 // What a player can do during a game.
 pub type Action = look | rehearse(Move) | undo | bid(MoveCount) | move(Move) | drop
 
-pub type Command = join(Seat) | start | act(Action) | quit
+pub type Command = join(Seat) | start | act(Action) | help | quit
 
 // Returns none if the line isn't a command. Case doesn't matter.
 pub fn parse(line: [u8]) -> Command? {
@@ -31,6 +31,7 @@ pub fn parse(line: [u8]) -> Command? {
     ["undo"] => :act(:undo)
     ["bid", moves] => :act(:bid(try MoveCount.of(try moves.to_int())))
     ["drop"] => :act(:drop)
+    ["help"] => :help
     ["quit"] => :quit
     [limb, spot] => :act(:move(try parse_move(limb, spot)))
     else => none

@@ -60,19 +60,29 @@ pub fn Gym.join(edit self, edit tx: Tx, seat: Seat) {
 
 pub fn Gym.start_refusal(self, seat: Seat) -> Text? { @rooms.at(seat.room).start_refusal() }
 
-pub fn Gym.start(edit self, edit tx: Tx, seat: Seat, deals: [Deal]) {
-  @rooms.at_to_edit(seat.room).start(seat.player, deals)
+pub fn Gym.start(edit self, edit tx: Tx, seat: Seat, deals: [Deal], now: MonotonicTime) {
+  @rooms.at_to_edit(seat.room).start(seat.player, deals, now)
   @deliver(edit tx, seat.room)
 }
 
-pub fn Gym.act(edit self, edit tx: Tx, seat: Seat, action: Action) {
-  @rooms.at_to_edit(seat.room).act(seat.player, action)
+pub fn Gym.act(edit self, edit tx: Tx, seat: Seat, action: Action, now: MonotonicTime) {
+  @rooms.at_to_edit(seat.room).act(seat.player, action, now)
   @deliver(edit tx, seat.room)
 }
 
-pub fn Gym.leave(edit self, edit tx: Tx, seat: Seat) {
+pub fn Gym.due_rooms(self, now: MonotonicTime) -> List<Name> {
+  @rooms.keys_where((_, each) => each.is_due(now))
+}
+
+pub fn Gym.tick(edit self, edit tx: Tx, room_name: Name, now: MonotonicTime) {
+  edit due = @rooms.get_to_edit(room_name) else return  // It may have emptied since it was listed.
+  due.tick(now)
+  @deliver(edit tx, room_name)
+}
+
+pub fn Gym.leave(edit self, edit tx: Tx, seat: Seat, now: MonotonicTime) {
   if not @outboxes.has(seat) { return }  // A cleanup that's interrupted runs again.
-  @rooms.at_to_edit(seat.room).leave(seat.player)
+  @rooms.at_to_edit(seat.room).leave(seat.player, now)
   @deliver(edit tx, seat.room)
   @outboxes.remove(seat)
   if @rooms.at(seat.room).is_empty() { @rooms.remove(seat.room) }

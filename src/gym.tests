@@ -2,8 +2,8 @@ test "a room and its outboxes are forgotten when its last player leaves" {
   var gym = Gym {}, tx = Tx.for_test()
   seats = [Seat { room: "cave", player: "ann" }, Seat { room: "cave", player: "bob" }]
   for seat in seats { gym.join(edit tx, seat) }
-  for seat in seats { gym.leave(edit tx, seat) }
-  gym.leave(edit tx, seats[0])
+  for seat in seats { gym.leave(edit tx, seat, Clock.monotonic()) }
+  gym.leave(edit tx, seats[0], Clock.monotonic())
   expect gym.rooms.is_empty() and gym.outboxes.is_empty()
 }
 

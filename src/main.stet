@@ -2,6 +2,7 @@
 
 import cli
 import net
+import shared_state
 import tasks
 import server/listener
 import ./gym { Shared }
@@ -23,7 +24,22 @@ fn main() {
       port => Console.line("listening on {address.line_with_port(port)}"),
       connection => talk.handle_connection(edit connection, seed),
       talk.send_goodbye,
+      background: keep_time,
     )
     if not has_listened { tasks.quit(1) }
+  }
+}
+
+// Ends the biddings and turns that have run out of time. A bug in one room doesn't stop the others.
+fn keep_time() {
+  while tasks.sleep(1s) is :woke {
+    now = Clock.monotonic()
+    for room_name in shared_state.read(Shared, state => state.due_rooms(now)) {
+      tasks.isolated(() => {
+        shared_state.change(Shared, (state, tx) => state.tick(edit tx, room_name, now))
+      }) catch why {
+        Log.line("a room's timer failed: {why}")
+      }
+    }
   }
 }

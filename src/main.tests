@@ -1,6 +1,6 @@
 // These tests run the real main on a simulated network and clock.
 import tasks
-import server/scenarios { checkpoint, close, send_sigterm, write_bytes }
+import server/scenarios { checkpoint, close, send_sigterm, wait, write_bytes }
 
 fn with_server(scenario: fn()) {
   scenarios.run(main, settings: ["--listen", "127.0.0.1:8090", "--seed", "1"], scenario)
@@ -64,6 +64,30 @@ test "players who bid at once all hear the same order" with scenarios {
     for i, reply in replies {
       expect (reply + receive("p{i}")).count("The bids: p2 10, p1 11, p0 12.") == 1
     }
+  })
+}
+
+test "a game goes on to its end though one player hangs up and another goes quiet" with scenarios {
+  with_server(() => {
+    for name in ["ann", "bob", "cat"] { _ = join(name) }
+    _ = send("ann", "start")
+    _ = send("ann", "bid 5")
+    _ = send("bob", "bid 6")
+    wait(5m + 1s)  // The timers are looked at once a second.
+    expect receive("bob").contains("Time's up.\nThe bids: ann 5, bob 6.")
+    close("ann")
+    wait(1s)
+    expect receive("bob").ends_with("Your turn: 6 moves left.\n")
+    for _ in 0..3 { wait(5m) }
+    expect receive("bob").ends_with("Game over. The wall wins. To play again, type: start\n")
+  })
+}
+
+test "help works with or without a seat" with scenarios {
+  with_server(() => {
+    expect send("ann", "help").contains("A kept bid scores 10")
+    _ = join("ann")
+    expect send("ann", "help").contains("A kept bid scores 10")
   })
 }
 

@@ -45,7 +45,6 @@ pub fn briefing(round: Round, player: Name) -> Text {
 
   lines.push(view.climb_view(Climb(round.wall, climber)))
   lines.push("In how few moves can you get a hand to the top? Rehearse with: try LIMB HOLD")
-  lines.push("When you're ready: bid N")
   lines.join("\n")
 }
 

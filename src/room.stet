@@ -21,7 +21,14 @@ pub table JoinRefusal | message: Str {
 
 data Player { name: Name, points: Int = 0 }
 
-data Game { round: Round, upcoming: List<Deal> }
+pub const bidding_time = 5m
+pub const turn_time = 4m
+const warning_time = 30s
+
+// When the bidding or the turn ends, and whether the players have been warned of that.
+data Timer { deadline: MonotonicTime, has_warned: Bool = false }
+
+data Game { round: Round, upcoming: List<Deal>, timer: Timer }
 
 pub type Room { players: List<Player> = [], game: Game? = none, notices: List<Notice> = [] }
   claim @players.size <= max_players
@@ -61,12 +68,12 @@ pub fn Room.join(edit self, name: Name) {
   }
 }
 
-pub fn Room.leave(edit self, name: Name) {
+pub fn Room.leave(edit self, name: Name, now: MonotonicTime) {
   @players.retain(player => player.name != name)
   @tell_everyone("{name} leaves.")
   edit game = @game else return
   game.round.withdraw(name)
-  @advance_if_done()
+  @advance_if_done(now)
 }
 
 // Why a game can't start now, or none if it can.
@@ -75,16 +82,16 @@ pub fn Room.start_refusal(self) -> Text? {
   if @players.size < min_players { "It takes at least {min_players} players." } else { none }
 }
 
-pub fn Room.start(edit self, name: Name, deals: [Deal]) {
+pub fn Room.start(edit self, name: Name, deals: [Deal], now: MonotonicTime) {
   require deals.size == walls_per_game
 
   if @start_refusal() is some(refusal) { return @tell(name, refusal) }
   @tell_everyone("{name} starts a game.")
-  @begin_round(deals)
+  @begin_round(deals, now)
 }
 
 // Deals the first of these walls to everyone who's here.
-fn Room.begin_round(edit self, deals: [Deal]) {
+fn Room.begin_round(edit self, deals: [Deal], now: MonotonicTime) {
   deal = deals[0]
   entrants = List.filled_by(@players.size, i => {
     Entrant { player: @players[i].name, climber: deal.climbers[i] }
@@ -96,14 +103,17 @@ fn Room.begin_round(edit self, deals: [Deal]) {
     @tell(entrant.player, report.briefing(round, entrant.player))
   }
 
-  @game = Game { round, upcoming: deals[1..] }
+  @tell_everyone("You have {bidding_time.seconds() / 60} minutes. When you're ready: bid N")
+  @game = Game { round, upcoming: deals[1..], timer: Timer { deadline: now + bidding_time } }
 }
 
-fn Room.round(self) -> edit Round { (@game else panic("no game is under way")).round }
+fn Room.current_game(self) -> edit Game { @game else panic("no game is under way") }
 
-pub fn Room.act(edit self, name: Name, action: Action) {
+fn Room.round(self) -> edit Round { @current_game().round }
+
+pub fn Room.act(edit self, name: Name, action: Action, now: MonotonicTime) {
   if @game is none { return @tell(name, "No game is under way. Type: start") }
-  @perform(name, action) catch e {
+  @perform(name, action, now) catch e {
     @tell(name, match e {
       Refusal(refusal) => refusal.message
       MoveRefusal(refusal) => view.explain(refusal)
@@ -113,7 +123,7 @@ pub fn Room.act(edit self, name: Name, action: Action) {
 }
 
 // An action that fails has changed nothing.
-fn Room.perform(edit self, name: Name, action: Action) {
+fn Room.perform(edit self, name: Name, action: Action, now: MonotonicTime) {
   match action {
     :look => @tell(name, report.look(@round(), name))
     :rehearse(move) => {
@@ -134,19 +144,36 @@ fn Room.perform(edit self, name: Name, action: Action) {
     }
     :drop => {
       if @round().turn_of(name) is none { fail Refusal.not_your_turn }
-      return @advance()
+      return @advance(now)
     }
   }
 
-  @advance_if_done()
+  @advance_if_done(now)
 }
 
-fn Room.advance_if_done(edit self) {
-  if @round().is_stage_done() { @advance() }
+// Whether `tick` has anything to do.
+pub fn Room.is_due(self, now: MonotonicTime) -> Bool {
+  timer = (@game else return false).timer
+  now >= if timer.has_warned { timer.deadline } else { timer.deadline - warning_time }
+}
+
+pub fn Room.tick(edit self, now: MonotonicTime) {
+  if not @is_due(now) { return }
+  if now < @current_game().timer.deadline {
+    @current_game().timer.has_warned = true
+    return @tell_everyone("{warning_time.seconds()} seconds left.")
+  }
+
+  @tell_everyone("Time's up.")
+  @advance(now)
+}
+
+fn Room.advance_if_done(edit self, now: MonotonicTime) {
+  if @round().is_stage_done() { @advance(now) }
 }
 
 // Ends the bidding or the turn, and begins whatever comes next.
-fn Room.advance(edit self) {
+fn Room.advance(edit self, now: MonotonicTime) {
   match @round().stage {
     :bidding => @tell_everyone(report.bids(@round()))
     :climbing(turn) => @tell_everyone("{turn.bid.player} is off the wall.")
@@ -154,12 +181,13 @@ fn Room.advance(edit self) {
   }
 
   @round().advance()
-  if @round().stage is :over { return @finish_round() }
+  if @round().stage is :over { return @finish_round(now) }
+  @current_game().timer = Timer { deadline: now + turn_time }
   for name in @names() { @tell(name, report.look(@round(), name)) }
 }
 
-fn Room.finish_round(edit self) {
-  Game { round, upcoming } = @game.take() else panic("no game is under way")
+fn Room.finish_round(edit self, now: MonotonicTime) {
+  Game { round, upcoming, .. } = @game.take() else panic("no game is under way")
   for name in @names() { @tell(name, report.results(round, name)) }
   for edit player in @players { player.points += round.points_of(player.name) }
 
@@ -168,7 +196,7 @@ fn Room.finish_round(edit self) {
   if upcoming.is_empty() or @players.size < min_players {
     @finish_game()
   } else {
-    @begin_round(upcoming)
+    @begin_round(upcoming, now)
   }
 }
 

@@ -14,7 +14,7 @@ fn ladder_deals() -> List<Deal> {
 fn playing(names: [Name]) -> Room {
   var room = Room()
   for name in names { room.join(name) }
-  room.start(names[0], ladder_deals())
+  room.start(names[0], ladder_deals(), Clock.monotonic())
   room
 }
 
@@ -25,7 +25,7 @@ fn Room.told(self, name: Name) -> Text {
 
 fn Room.enter(edit self, name: Name, line: Str) {
   some(:act(action)) = command.parse(line) else panic("not an action")
-  @act(name, action)
+  @act(name, action, Clock.monotonic())
 }
 
 // Enters a line, and returns just the answer to it.
@@ -62,7 +62,7 @@ test "the bidding doesn't wait for someone who left, or who came late" {
   expect room.ask("dan", "bid 1") == "You'll be dealt in on the next wall."
   room.enter("ann", "bid 9")
   room.enter("bob", "bid 8")
-  room.leave("cat")
+  room.leave("cat", Clock.monotonic())
   expect room.told("dan").contains("The bids: bob 8, ann 9.")
 }
 
@@ -144,7 +144,7 @@ test "equal scores share the win, unless nobody scored" {
 
 test "when a climber leaves, the next is called, and a lone player's wall is the last" {
   var room = ann_climbing()
-  room.leave("ann")
+  room.leave("ann", Clock.monotonic())
   expect room.told("bob").ends_with("Your turn: 20 moves left.")
   room.top_out("bob")
   expect room.told("bob").contains("Game over. bob wins!")
@@ -155,7 +155,7 @@ test "someone who takes a leaver's name gets none of their points, and plays the
   room.enter("ann", "bid 19")
   room.enter("bob", "bid 20")
   room.top_out("ann")
-  room.leave("ann")
+  room.leave("ann", Clock.monotonic())
   room.join("ann")
   expect room.ask("bob", "drop").contains("Scores: bob 0, ann 0.")
   expect room.told("ann").contains("You are the gibbon")
@@ -185,4 +185,27 @@ test "a plan can reach the top, and can't shrink below nothing or grow without e
 
   for i in 0..99 { room.enter("bob", "try lh c{4 - i % 2}") }
   expect room.ask("bob", "try lh c3") == "Your plan is already as long as the highest bid."
+}
+
+test "the bidding ends on time, after one warning, and a silent player sits the wall out" {
+  began = Clock.monotonic()
+  var room = playing(["ann", "bob"])
+  _ = room.ask("ann", "bid 9")
+  for seconds in [269, 270, 271, 299] { room.tick(began + 1s * seconds) }
+  expect room.told("bob") == "ann has bid.\n30 seconds left."
+
+  room.tick(began + 5m)
+  expect room.told("bob").contains("Time's up.\nThe bids: ann 9.")
+  expect room.ask("bob", "bid 1") == "The bidding is over."
+}
+
+test "moving doesn't win a climber more time, and each turn gets its own" {
+  began = Clock.monotonic()
+  var room = ann_climbing()
+  room.act("ann", :move(samples.move("lh c4")), began + 3m)
+  room.tick(began + 4m)
+  room.tick(began + 8m - 1s)
+  expect room.round().turn_of("bob") is not none
+  room.tick(began + 8m)
+  expect room.told("bob").contains("bob missed a bid of 20")
 }

@@ -6,6 +6,7 @@ import tasks
 import server/listener
 import ./command { Seat }
 import ./gym { Shared }
+import ./help
 import ./room
 import ./setter
 
@@ -28,11 +29,11 @@ const join_hint = "Type: join NAME [ROOM]   (a name is 1 to 16 of a-z, 0-9, - an
 unique type Member { seat: Seat } cleanup leave(seat)
 
 fn leave(seat: Seat) {
-  shared_state.change(Shared, (state, tx) => state.leave(edit tx, seat))
+  shared_state.change(Shared, (state, tx) => state.leave(edit tx, seat, Clock.monotonic()))
 }
 
 pub fn handle_connection(edit connection: listener.Connection, seed: u64?) {
-  connection.send("Chalk on the Boulder\n{join_hint}")
+  connection.send("Chalk on the Boulder\nFor the rules, type: help\n{join_hint}")
   member = admit(edit connection) else return connection.send("Bye.\n")
   connection.idle_timeout = seated_idle_timeout
   play(edit connection, member.seat, seed)
@@ -51,6 +52,7 @@ fn admit(edit connection: listener.Connection) -> Member? {
 
         return Member { seat }
       }
+      some(:help) => connection.send("{help.text()}\n")
       some(:quit) => return none
       else => connection.send(join_hint)
     }
@@ -76,10 +78,14 @@ fn play(edit connection: listener.Connection, seat: Seat, seed: u64?) {
       some(:join(_)) => connection.send("You've already joined.\n")
       some(:start) => start_game(edit connection, seat, seed)
       some(:act(action)) => {
-        shared_state.change(Shared, (state, tx) => state.act(edit tx, seat, action))
+        shared_state.change(
+          Shared,
+          (state, tx) => state.act(edit tx, seat, action, Clock.monotonic()),
+        )
       }
+      some(:help) => connection.send("{help.text()}\n")
       some(:quit) => return connection.send("Bye.\n")
-      none => connection.send("That isn't a command.\n")
+      none => connection.send("That isn't a command. For a list, type: help\n")
     }
   }
 }
@@ -94,7 +100,7 @@ fn start_game(edit connection: listener.Connection, seat: Seat, fixed_seed: u64?
   seed = fixed_seed else Random.bytes(8).load_le64(0)
   deals = cores.compute(() => setter.deal_walls(seed, room.walls_per_game))
     else return connection.send("The server can't set walls just now. Try again.\n")
-  shared_state.change(Shared, (state, tx) => state.start(edit tx, seat, deals))
+  shared_state.change(Shared, (state, tx) => state.start(edit tx, seat, deals, Clock.monotonic()))
 }
 
 pub fn send_goodbye(socket: net.Conn, reason: listener.EndReason) {
