@@ -166,7 +166,7 @@ test "a rehearsal is private, leaves no chalk, and gives no flaw away" {
   _ = room.ask("ann", "try lh d4")
   expect room.ask("ann", "try rh e4")
     .ends_with("Your plan: lh d4, rh e4\nRehearsed: 2 moves so far.")
-  expect room.told("ann").contains(" Hlh ") and room.told("bob") == ""
+  expect room.told("ann").contains(" H:lh ") and room.told("bob") == ""
   expect room.ask("ann", "try lf a1") == "There's no hold there."
   expect room.ask("ann", "undo").ends_with("Your plan: lh d4\nRehearsed: 1 move so far.")
 

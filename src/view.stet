@@ -24,14 +24,14 @@ pub fn picture(face: Wall, climber: Climber?, held: Stance?) -> Text {
 fn cell(face: Wall, spot: Spot, held: Stance?) -> Text {
   hold = face.hold(spot) else return " .".pad_end(cell_width)
   chalk = if face.chalk.has(spot) { "*" } else { " " }
-  flaw = match face.flaw(spot) {
+  limb = if held is some(limbs) and limbs.limb_on(spot) is some(on) { on.code } else { "" }
+  mark = match face.flaw(spot) {
     some(:greasy) => "~"
     some(:loose) => "!"
-    none => ""
+    none => if limb.is_empty() { "" } else { ":" }
   }
 
-  limb = if held is some(limbs) and limbs.limb_on(spot) is some(on) { on.code } else { "" }
-  "{chalk}{hold.shape.symbol}{flaw}{limb}".pad_end(cell_width)
+  "{chalk}{hold.shape.symbol}{mark}{limb}".pad_end(cell_width)
 }
 
 // Someone who's only watching has no climber, and so no ratings.

@@ -19,9 +19,9 @@ test "a climber sees chalk, their own limbs, and only the flaws that they've fel
      6  .     .     U     .     U     .     .    | o sloper    14   18
      5  .     .     U     .     o     .     .    | ^ chip       6   20
      4  .     .     H~lh  .    *U     .     .    |
-     3  .     .     U     .     Urh   .     .    | * chalk
+     3  .     .     U     .     U:rh  .     .    | * chalk
      2  .     .     U     ^!    U     .     .    | ~ greasy: half, until chalked
-     1  .     .     Ulf   .     Urf   .     .    | ! loose: half
+     1  .     .     U:lf  .     U:rf  .     .    | ! loose: half
         a     b     c     d     e     f     g
       lh on c4 can go to c2 d2 e2 c3 e4 c5 e5 c6 e6
       rh on e3 can't let go, as the others bear 57 of 60 kg
