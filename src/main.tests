@@ -83,6 +83,17 @@ test "a game goes on to its end though one player hangs up and another goes quie
   })
 }
 
+test "without a seed, two rooms get different walls" with scenarios {
+  scenarios.run(main, settings: ["--listen", "127.0.0.1:8090"], () => {
+    briefings = ["cave", "roof"].map(room => {
+      for name in ["ann", "bob"] { _ = send("{name}-{room}", "join {name} {room}") }
+      send("ann-{room}", "start")
+    })
+
+    expect briefings.all(text => text.contains("=== Wall 1")) and briefings[0] != briefings[1]
+  })
+}
+
 test "help works with or without a seat" with scenarios {
   with_server(() => {
     expect send("ann", "help").contains("A kept bid scores 10")

@@ -1,6 +1,7 @@
 import ./climber { Climber }
 import ./samples { ladder, put }
 import ./setter { Problem }
+import ./stance { Limb }
 import ./wall { Hold }
 
 // The ladder with a greasy hold on it. The tallest climbers are dealt first.
@@ -208,4 +209,47 @@ test "moving doesn't win a climber more time, and each turn gets its own" {
   expect room.round().turn_of("bob") is not none
   room.tick(began + 8m)
   expect room.told("bob").contains("bob missed a bid of 20")
+}
+
+type Who = ann | bob | cat
+
+// A `climb` picks among the moves that are allowed, so that random games get off the ground.
+type Step = join(Who) | leave(Who) | start(Who) | act(Who, Action) | bid_all | climb(u8) | wait
+
+fn Room.take_step(edit self, step: Step, now: MonotonicTime) {
+  match step {
+    :join(who) => @join(Name(who.name)) catch _ {}
+    :leave(who) if @names().has(Name(who.name)) => @leave(Name(who.name), now)
+    :start(who) if @names().has(Name(who.name)) => @start(Name(who.name), ladder_deals(), now)
+    :act(who, action) if @names().has(Name(who.name)) => @act(Name(who.name), action, now)
+    :bid_all => for name in @names() { @act(name, :bid(12), now) }
+    :climb(pick) if @game is some(game) and game.round.stage is :climbing(turn) => {
+      climb = turn.climb
+      moves = Limb.all.flat_map(limb => climb.stance().moves(climb.wall, climb.climber, limb))
+      @act(turn.bid.player, :move(moves[Int(pick) % moves.size]), now)
+    }
+    else => @tick(now)
+  }
+}
+
+test "whatever players do, a game waits only for someone who's there, and ends if left alone" (
+  steps: List<Step>,
+) {
+  var room = playing(["ann", "bob"]), now = Clock.monotonic()
+  for step in steps {
+    _ = room.take_notices()
+    now += if step is :wait { 150s } else { 1s }
+    room.take_step(step, now)
+    expect room.notices.all(notice => room.names().has(notice.to))
+    if room.game is some(game) {
+      expect game.round.stage is not :over and not game.round.is_stage_done()
+    }
+  }
+
+  for _ in 0..walls_per_game * (1 + max_players) {
+    now += bidding_time
+    room.tick(now)
+  }
+
+  expect room.game is none
 }

@@ -1,0 +1,105 @@
+// Plays whole games against the built server, in many full rooms at once.
+//
+// With a fixed seed, every game has the same walls. A first room gives up on each wall, and is told
+// the shortest routes. The other rooms then bid those exactly, and every bid has to be kept.
+import exec
+import net
+import settings
+import tasks
+import server/listener { Connection }
+
+const room_count = 40
+const seats = 6
+const walls = 3
+
+// The moves for each seat.
+type Routes = List<List<Text>>
+
+// Skips to the next line that contains the text.
+fn read_to(edit player: Connection, text: Str) -> Text {
+  loop {
+    line = player.read_line(1000).utf8_lossy()
+    if line.contains(text) { return line }
+  }
+}
+
+fn ask(edit player: Connection, line: Str, answer: Str) {
+  player.send("{line}\n")
+  _ = read_to(edit player, answer)
+}
+
+fn with_game<R: Owned, E>(
+  port: net.Port,
+  room: Str,
+  play: fn(edit List<Connection>) -> R fails E,
+) -> R {
+  var sockets = List<net.Conn>(), players = List<Connection>()
+  for seat in 0..seats {
+    sockets.push(net.connect("127.0.0.1", port))
+    players.push(listener.wrap_outgoing(sockets[seat].id(), 60s))
+    ask(edit players[seat], "join p{seat} {room}", "Welcome")
+  }
+
+  ask(edit players[0], "start", "starts a game")
+  play(edit players)
+}
+
+fn bid(edit player: Connection, moves: Int) {
+  _ = read_to(edit player, "When you're ready")
+  ask(edit player, "bid {moves}", "You bid")
+}
+
+fn scout(edit players: List<Connection>) -> List<Routes> {
+  var all = List<Routes>()
+  for _ in 0..walls {
+    for edit player in players { bid(edit player, 1) }
+    for seat, edit player in players {
+      _ = read_to(edit player, "Your turn")
+      ask(edit player, "drop", "p{seat} is off the wall")
+    }
+
+    var routes: Routes = []
+    for edit player in players {
+      line = read_to(edit player, "Your shortest route: ").trim_prefix("Your shortest route: ")
+      routes.push(line.split(',').map(move => "{move.trim()}"))
+    }
+
+    all.push(routes)
+  }
+
+  all
+}
+
+fn climb_all(edit players: List<Connection>, all: [Routes]) {
+  for routes in all {
+    for seat, edit player in players { bid(edit player, routes[seat].size) }
+    for seat in List.filled_by(seats, i => i).sorted_by(i => routes[i].size) {
+      _ = read_to(edit players[seat], "Your turn")
+      ask(edit players[seat], routes[seat].join("\n"), "Top!")
+    }
+  }
+
+  // Everyone gets 10 points for each wall, and the boldest gets 3 more.
+  scores = read_to(edit players[0], "Scores: ").trim_suffix(".").trim_prefix("Scores: ")
+  total =
+    scores.split(',').list().sum(score => score.cut_last(' ').1?.to_int() else panic("no score"))
+  if total != walls * (10 * seats + 3) { panic("wrong scores") }
+  _ = read_to(edit players[0], "Game over.")
+}
+
+fn main() {
+  program = Env.get("PROGRAM") else panic("PROGRAM isn't set")
+  port = settings.port("PORT") else panic("PORT isn't set")
+  command = exec.any_program(program, ["--listen", "127.0.0.1:{port}", "--seed", "2"])
+  :started(server) = exec.start(command, exec.Start { output: :pipe, error: :inherit })
+    else panic("the server didn't start")
+  if Exec.stream(server, :output)?.next() is none { panic("the server didn't start") }
+
+  all = with_game(port, "scouts", players => scout(edit players))
+  _ = tasks.map_index(
+    room_count,
+    i => with_game(port, "r{i}", players => climb_all(edit players, all)),
+  )
+
+  if exec.stop(server, :term, 10s) is not :exited(0) { panic("the server didn't stop cleanly") }
+}
