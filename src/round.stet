@@ -92,6 +92,12 @@ pub fn Round.undecided(self) -> List<Name> {
 
 // Of two equal bids, the earlier one climbs first.
 pub fn Round.bid(edit self, player: Name, moves: MoveCount) fails Refusal {
+  claim if succeeds {
+    any placed in @waiting { placed.player == player and placed.moves == moves }
+  }
+
+  claim every earlier in old @waiting { @waiting.has(earlier) }
+
   climber = @climber_of(player) else fail Refusal.not_dealt_in
   if @stage is not :bidding { fail Refusal.bidding_over }
   if @waiting.any(bid => bid.player == player) { fail Refusal.already_bid }

@@ -61,6 +61,11 @@ pub fn rating(shape: Shape, climber: Climber, limb: Limb) -> Int {
 
 // How many kg the limb really gets from a spot.
 pub fn support(wall: Wall, climber: Climber, limb: Limb, spot: Spot) -> Int {
+  // Nothing bears more than it looks as if it would.
+  claim 0
+    <= result
+    <= if wall.hold(spot) is some(seen) { rating(seen.shape, climber, limb) } else { 0 }
+
   hold = wall.hold(spot) else return 0
   sound = rating(hold.shape, climber, limb)
   if wall.flaw(spot) is none { sound } else { sound / 2 }
