@@ -19,3 +19,22 @@ SPEC.md is a short brief. These are the readings that most change the game.
 5. The boldest bid climbs first.
 6. I score if I reach the top within my bid, and never otherwise.
 7. Nobody can hold up my game by going quiet or leaving.
+
+## Other rules
+- A bid is final, and from 1 to 99. Of two equal bids, the earlier climbs first.
+- Someone who doesn't bid in time sits that wall out. Everyone is warned 30 seconds before the
+  bidding or a turn ends, and either may run up to a second over.
+- A move that's refused isn't counted, and its hold isn't touched.
+- Everyone starts on the same four sound holds. The starting handholds get chalk like any others.
+- Chalk appears when a turn ends, however it ends, so it doesn't help the climber who leaves it.
+- The shortest route that a bid is scored against is the one on the wall without chalk, and is at
+  most 20 moves. If chalk opens a shorter one, a bid can score more than 10.
+- When a wall is finished, everyone sees its flaws, their own shortest route and who kept their bid.
+- Climbers are dealt afresh for each wall, and no two players get the same one.
+- Someone who joins during a game watches, and is dealt in on the next wall with no points.
+- Someone who leaves loses their bid and their points, even if they come back under the same name.
+  If only one player is left when a wall is finished, the game ends.
+- Equal scores share the win. If nobody scored, nobody wins.
+- Names are 1 to 16 of a-z, 0-9, - and _. Case doesn't matter, in names or in commands.
+- A mistyped line gets a hint. A connection is closed for a line of over 256 bytes, for 5 minutes
+  of silence without a seat or an hour with one, or for falling 64 KB behind in reading.
