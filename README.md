@@ -50,8 +50,9 @@ least 1. The first on the wall gets 3 more for keeping theirs. The most points a
 
 ## What's proved, checked and tested
 **Proved**
-- A move is made exactly when the rule above allows it, and nobody is ever stretched beyond their
-  reach. No hold bears more than it looks as if it would. The kg for each hold are only tested.
+- A move is accepted exactly when it's that player's turn and the rule above allows it, and nobody
+  is ever stretched beyond their reach. No hold bears more than it looks as if it would. The kg for
+  each hold are only tested.
 - After each turn, the wall's chalk is exactly where hands have been in the turns so far.
 - Chalk never spoils a route, so a wall that could be climbed still can be.
 - A bid that's accepted joins the line, and nobody climbs while a bolder bid is waiting.

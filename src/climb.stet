@@ -1,6 +1,6 @@
 // One climber's moves up one wall, and the chalk that they leave.
 import ./climber { Climber }
-import ./stance { Limb, Move, MoveRefusal, Stance, is_in_reach, start }
+import ./stance { Limb, Move, MoveRefusal, Stance, is_in_reach, start, support }
 import ./wall { Spot, Wall }
 
 // `stances` has the stance before each move, and then the current one.
@@ -80,4 +80,9 @@ pub proof fn chalk_never_hinders(route: Climb, later: Wall) {
   }
 
   claim is_legal(later, route.climber, route.moves, route.stances)
+
+  // No hold bears less than it did.
+  prove every limb: Limb, spot: Spot {
+    support(route.wall, route.climber, limb, spot) <= support(later, route.climber, limb, spot)
+  }
 }

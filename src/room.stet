@@ -1,10 +1,10 @@
 // A room of players, the game that they play, and what each of them is told.
-import ./command { Action, MoveCount, Name }
+import ./command { Action, Name }
 import ./plan { PlanTooLong }
 import ./report
 import ./round { Entrant, Refusal, Round }
 import ./setter { Deal }
-import ./stance { Move, MoveRefusal }
+import ./stance { MoveRefusal }
 import ./view
 
 pub const min_players = 2

@@ -1,7 +1,7 @@
 import ./climber { Climber }
 import ./samples { ladder, put }
 import ./setter { Problem }
-import ./stance { Limb }
+import ./stance { Limb, Move }
 import ./wall { Hold }
 
 // The ladder with a greasy hold on it. The tallest climbers are dealt first.

@@ -130,6 +130,12 @@ pub fn Round.advance(edit self) {
 }
 
 pub fn Round.make(edit self, player: Name, move: Move) {
+  claim succeeds
+    == (old @stage is :climbing(before)
+      and before.bid.player == player
+      and not before.is_over()
+      and before.climb.stance().allows(@wall, before.bid.climber, move))
+
   if edit @stage is :climbing(current) and current.bid.player == player and not current.is_over() {
     return current.make(move)
   }

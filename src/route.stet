@@ -15,8 +15,6 @@ pub fn shortest(face: Wall, climber: Climber) -> Climb? {
 
   var route = Climb(face, climber)
   for move in try search(face, climber) {
-    invariant route.climber == climber and identical(route.wall, face)
-
     route.make(move) catch _ { panic("the search made a move that isn't allowed") }
   }
 

@@ -27,6 +27,8 @@ pub fn Turn.is_over(self) -> Bool { @climb.is_at_top() or @moves_left() == 0 }
 
 pub fn Turn.make(edit self, move: Move) fails MoveRefusal {
   require not @is_over()
+  claim succeeds == (old @climb).stance().allows(@climb.wall, @bid.climber, move)
+  claim @climb.moves == if succeeds { old @climb.moves + [move] } else { old @climb.moves }
   claim @bid == old @bid and identical(@climb.wall, old @climb.wall)
 
   @climb.make(move)
