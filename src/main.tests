@@ -1,6 +1,7 @@
 // These tests run the real main on a simulated network and clock.
 import tasks
 import server/scenarios { checkpoint, close, send_sigterm, wait, write_bytes }
+import ./samples { Picture, at, pictures }
 
 fn with_server(scenario: fn()) {
   scenarios.run(main, settings: ["--listen", "127.0.0.1:8090", "--seed", "1"], scenario)
@@ -80,6 +81,68 @@ test "a game goes on to its end though one player hangs up and another goes quie
     expect receive("bob").ends_with("Your turn: 6 moves left.\n")
     for _ in 0..3 { wait(5m) }
     expect receive("bob").ends_with("Game over. The wall wins. To play again, type: start\n")
+  })
+}
+
+// On this wall, b3, d2 and f9 are greasy, and c4 and c8 are loose. Ann climbs first.
+fn start_first_wall() {
+  for name in ["ann", "bob"] { _ = join(name) }
+  _ = send("ann", "start")
+  _ = send("ann", "bid 5")
+  _ = send("bob", "bid 6")
+}
+
+fn last_picture(told: Str) -> Picture {
+  pictures(told.cut_text("The wall as it really was:").1 else panic("the wall isn't finished"))[0]
+}
+
+// The cells that show a flaw, from the bottom up.
+fn flaws(shown: Picture) -> Text {
+  flawed = shown.cells.filter((_, cell) => cell.has('~') or cell.has('!'))
+  flawed.map((spot, cell) => "{spot.name()} {cell}").join(", ")
+}
+
+test "players and watchers see a finished wall's flaws, even under chalk" with scenarios {
+  with_server(() => {
+    start_first_wall()
+    _ = join("cat")
+    expect send("ann", "lh b3").contains("b3 is greasy!")
+    _ = send("ann", "drop")
+    for told in [send("bob", "drop"), receive("ann"), receive("cat")] {
+      expect told.contains(" 3  .    *H~   *U     ^    *U     .     .    | * chalk\n")
+      expect flaws(last_picture(told)) == "d2 =~, b3 *H~, c4 =!, c8 U!, f9 ^~"
+      expect last_picture(told).marked("*") == Set.of([at("b3"), at("c3"), at("e3")])
+    }
+  })
+}
+
+test "a dried hold looks and feels sound until the wall is finished" with scenarios {
+  with_server(() => {
+    start_first_wall()
+    _ = send("ann", "lh b3")
+    _ = send("ann", "drop")
+    expect pictures(receive("bob")).last()?.cell("b3") == "*H"
+    reply = send("bob", "lh b3")
+    expect reply.starts_with("b3 is as good as it looks.")
+    expect pictures(reply)[0].cell("b3") == "*H:lh"
+    expect last_picture(send("bob", "drop")).cell("b3") == "*H~"
+  })
+}
+
+test "a finished wall shows the grease that its last climber found" with scenarios {
+  with_server(() => {
+    start_first_wall()
+    _ = send("ann", "drop")
+    expect send("bob", "lh b3").contains("b3 is greasy!")
+    expect last_picture(send("bob", "drop")).cell("b3") == "*H~"
+  })
+}
+
+test "a finished wall shows grease that no hand touched, and a chalked loose hold" with scenarios {
+  with_server(() => {
+    start_first_wall()
+    for line in ["lf d2", "lh c4", "drop"] { _ = send("ann", line) }
+    expect flaws(last_picture(send("bob", "drop"))) == "d2 =~, b3 H~, c4 *=!, c8 U!, f9 ^~"
   })
 }
 

@@ -49,3 +49,30 @@ pub fn climbed(face: Wall, climber: Climber, route: [Move]) -> Climb {
   for step in route { climb.make(step) }
   climb
 }
+
+// A picture of a wall, read back from the text. Its cells go from a1 to g10, without their padding.
+pub data Picture { cells: Map<Spot, Text> }
+
+// Every picture in the text, in order.
+pub fn pictures(text: Str) -> List<Picture> {
+  lines = text.lines()
+  var found = List<Picture>()
+  for top, line in lines {
+    if not line.starts_with("{wall.rows} ") { continue }
+    var cells = Map<Spot, Text>()
+    for row in 0..wall.rows {
+      drawn = lines[top + wall.rows - 1 - row].cut('|').0.words().list()
+      for column in 0..wall.columns { cells[Spot { column, row }] = drawn[1 + column] }
+    }
+
+    found.push(Picture { cells })
+  }
+
+  found
+}
+
+pub fn Picture.cell(self, name: Str) -> Text { @cells.get(at(name)) else panic("no such cell") }
+
+pub fn Picture.marked(self, mark: Str) -> Set<Spot> {
+  Set.of(@cells.keys().filter(spot => @cell(spot.name()).contains(mark)))
+}
