@@ -98,8 +98,7 @@ fn last_picture(told: Str) -> Picture {
 
 // The cells that show a flaw, from the bottom up.
 fn flaws(shown: Picture) -> Text {
-  flawed = shown.cells.filter((_, cell) => cell.has('~') or cell.has('!'))
-  flawed.map((spot, cell) => "{spot.name()} {cell}").join(", ")
+  shown.flaws().map((spot, _) => "{spot.name()} {shown.cell(spot.name())}").join(", ")
 }
 
 test "players and watchers see a finished wall's flaws, even under chalk" with scenarios {
@@ -111,7 +110,7 @@ test "players and watchers see a finished wall's flaws, even under chalk" with s
     for told in [send("bob", "drop"), receive("ann"), receive("cat")] {
       expect told.contains(" 3  .    *H~   *U     ^    *U     .     .    | * chalk\n")
       expect flaws(last_picture(told)) == "d2 =~, b3 *H~, c4 =!, c8 U!, f9 ^~"
-      expect last_picture(told).marked("*") == Set.of([at("b3"), at("c3"), at("e3")])
+      expect last_picture(told).chalk() == Set.of([at("b3"), at("c3"), at("e3")])
     }
   })
 }

@@ -1,8 +1,9 @@
+import random { Rng }
 import ./climber { Climber }
-import ./samples { ladder, put }
+import ./samples { Picture, ladder, pictures, put }
 import ./setter { Problem }
-import ./stance { Limb, Move }
-import ./wall { Hold }
+import ./stance { Limb, Move, start }
+import ./wall { Flaw, Grid, Hold, Spot }
 
 // The ladder with a greasy hold on it. The tallest climbers are dealt first.
 fn ladder_deals() -> List<Deal> {
@@ -249,6 +250,90 @@ test "whatever players do, a game waits only for someone who's there, and ends i
   for _ in 0..walls_per_game * (1 + max_players) {
     now += bidding_time
     room.tick(now)
+  }
+
+  expect room.game is none
+}
+
+// A plain model of what the pictures of a wall may show. It doesn't use Wall's own rules. `chalk`
+// is from the finished turns, and `felt` has the flaws that each player has felt.
+data Witness { holds: Grid, chalk: Set<Spot> = Set(), felt: Map<Name, Map<Spot, Flaw>> = Map() }
+
+fn Witness.set_flaw(self, spot: Spot) -> Flaw? { try (try @holds[spot.row][spot.column]).flaw }
+
+fn Witness.felt_by(self, name: Name) -> Map<Spot, Flaw> { @felt.get(name) else Map() }
+
+fn Witness.touch(edit self, name: Name, spot: Spot) {
+  flaw = @set_flaw(spot) else return
+  if flaw is :loose or not @chalk.has(spot) { @felt.get_or_insert(name, Map()).put(spot, flaw) }
+}
+
+// Checks every picture that has been sent since the notices were last taken.
+fn Witness.check(self, edit room: Room, is_finished: Bool) {
+  for name in room.names() {
+    (before, after) = room.told(name).cut_text("The wall as it really was:")
+    for shown in pictures(before) {
+      expect shown.flaws().all((spot, flaw) => @felt_by(name).get(spot) == flaw)
+    }
+
+    expect (after is not none) == is_finished
+    if after is some(results) {
+      shown = pictures(results)
+      for spot, _ in shown[0].cells { expect shown[0].flaws().get(spot) == @set_flaw(spot) }
+      expect shown[0].chalk() == @chalk
+      expect shown[1..].all(next_wall => next_wall.flaws().is_empty())
+    }
+  }
+
+  _ = room.take_notices()
+}
+
+// Plays a turn at random, while everyone looks and rehearses. It may end in any of the five ways.
+fn Room.play_turn(edit self, edit witness: Witness, edit rng: Rng) {
+  :climbing(turn) = copy @round().stage else panic("nobody is on the wall")
+  (name, is_last) = (turn.bid.player, @round().waiting.is_empty())
+  route = if rng.chance(0.3) { @shortest(name) } else { List<Move>() }
+  var climb = copy turn.climb, handled = Set.of([start.left_hand, start.right_hand])
+  for i in 0..max(route.size, rng.below(12)) {
+    moves = Limb.all.flat_map(limb => climb.stance().moves(climb.wall, climb.climber, limb))
+    move = route.get(i) else moves[rng.below(moves.size)]
+    climb.make(move)
+    witness.touch(name, move.to)
+    if move.limb.is_hand { handled.add(move.to) }
+    @act(name, :move(move), Clock.monotonic())
+    if climb.is_at_top() or climb.moves.size == turn.bid.moves { break }
+
+    expect pictures(@told(name)).last()?.flaws() == witness.felt_by(name)
+    @act(@names()[rng.below(@players.size)], :look, Clock.monotonic())
+    @act(@names()[rng.below(@players.size)], :rehearse(move), Clock.monotonic())
+    witness.check(edit self, false)
+  }
+
+  if not @told(name).contains("{name} is off the wall.") {
+    match rng.below(3) {
+      0 => @enter(name, "drop")
+      1 => @tick(@current_game().timer.deadline)
+      else => @leave(name, Clock.monotonic())
+    }
+  }
+
+  witness.chalk.add_all(handled)
+  witness.check(edit self, is_last)
+  if not @names().has(name) { @join(name) }
+}
+
+test "pictures show only the flaws that I've felt, until the last shows all of them" (seed: u64) {
+  var rng = random.new(seed), room = Room()
+  deals = setter.deal_walls(seed, walls_per_game)
+  for name in ["ann", "bob", "cat"] { room.join(Name(name)) }
+  room.start("ann", deals, Clock.monotonic())
+  for i, deal in deals {
+    var witness = Witness { holds: deal.problem.wall.holds }
+    room.join(Name("watcher{i}"))
+    bidders = room.round().undecided()
+    for name in bidders { room.enter(name, "bid {1 + rng.below(20)}") }
+    witness.check(edit room, false)
+    for _ in bidders { room.play_turn(edit witness, edit rng) }
   }
 
   expect room.game is none

@@ -2,7 +2,7 @@
 import ./climb { Climb }
 import ./climber { Climber }
 import ./stance { Limb, Move }
-import ./wall { Hold, Shape, Spot, Wall }
+import ./wall { Flaw, Hold, Shape, Spot, Wall }
 
 pub fn at(name: Str) -> Spot { Spot.from_name(name) else panic("no such spot") }
 
@@ -73,6 +73,14 @@ pub fn pictures(text: Str) -> List<Picture> {
 
 pub fn Picture.cell(self, name: Str) -> Text { @cells.get(at(name)) else panic("no such cell") }
 
-pub fn Picture.marked(self, mark: Str) -> Set<Spot> {
-  Set.of(@cells.keys().filter(spot => @cell(spot.name()).contains(mark)))
+pub fn Picture.chalk(self) -> Set<Spot> { Set.of(@cells.filter((_, cell) => cell.has('*')).keys()) }
+
+pub fn Picture.flaws(self) -> Map<Spot, Flaw> {
+  var flaws = Map<Spot, Flaw>()
+  for spot, cell in @cells {
+    if cell.has('~') { flaws[spot] = :greasy }
+    if cell.has('!') { flaws[spot] = :loose }
+  }
+
+  flaws
 }
