@@ -6,7 +6,8 @@ import ./wall { Shape, Spot, Wall, columns, rows }
 
 const cell_width = 6
 
-// Draws the wall beside its key. Every flaw is shown, so pass only what the player may know.
+// Draws the wall beside its key. Every flaw is shown, even grease under chalk, so pass only what
+// the player may know.
 pub fn picture(face: Wall, climber: Climber?, held: Stance?) -> Text {
   key = key_lines(climber)
   var lines = List<Text>()
@@ -25,7 +26,7 @@ fn cell(face: Wall, spot: Spot, held: Stance?) -> Text {
   hold = face.hold(spot) else return " .".pad_end(cell_width)
   chalk = if face.chalk.has(spot) { "*" } else { " " }
   limb = if held is some(limbs) and limbs.limb_on(spot) is some(on) { on.code } else { "" }
-  mark = match face.flaw(spot) {
+  mark = match hold.flaw {
     some(:greasy) => "~"
     some(:loose) => "!"
     none => if limb.is_empty() { "" } else { ":" }

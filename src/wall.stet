@@ -60,12 +60,12 @@ pub fn Wall.spots(self) -> List<Spot> {
   spots
 }
 
-// The wall as it seems to someone who has felt only these spots.
+// The wall as it seems to someone who has felt only these spots. Grease under chalk can't be felt.
 pub fn Wall.as_known(self, felt: [Spot]) -> Wall {
   var known = copy self
   for spot in @spots() {
-    if not felt.has(spot) and edit known.holds[spot.row][spot.column] is some(hold) {
-      hold.flaw = none
+    if edit known.holds[spot.row][spot.column] is some(hold) {
+      hold.flaw = if felt.has(spot) { @flaw(spot) } else { none }
     }
   }
 
