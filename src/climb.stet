@@ -49,7 +49,15 @@ pub fn Climb.make(edit self, move: Move) fails MoveRefusal {
 
 // The wall with only the flaws that a hand or a foot has felt on this climb.
 pub fn Climb.known_wall(self) -> Wall {
+  claim every spot: Spot {
+    result.hold(spot)?.flaw == if @has_touched(spot) { @wall.flaw(spot) } else { none }
+  }
+
   @wall.as_known(@stances.flat_map(held => Limb.all.map(limb => held.spot(limb))))
+}
+
+spec fn Climb.has_touched(self, spot: Spot) -> Bool {
+  any held in @stances { held.limb_on(spot) is not none }
 }
 
 pub spec fn Climb.has_handled(self, spot: Spot) -> Bool {

@@ -50,9 +50,21 @@ pub fn Wall.flaw(self, spot: Spot) -> Flaw? {
 
 // The spots that have a hold, from the bottom up.
 pub fn Wall.spots(self) -> List<Spot> {
+  claim every spot: Spot { result.has(spot) == (@hold(spot) is not none) }
+
   var spots = List<Spot>()
   for row in 0..rows {
+    invariant every spot: Spot {
+      spots.has(spot) == (spot.row < row and @hold(spot) is not none)
+    }
+
     for column in 0..columns {
+      invariant every spot: Spot {
+        spots.has(spot)
+          == ((spot.row < row or spot.row == row and spot.column < column)
+            and @hold(spot) is not none)
+      }
+
       if @holds[row][column] is not none { spots.push(Spot { column, row }) }
     }
   }
@@ -62,8 +74,18 @@ pub fn Wall.spots(self) -> List<Spot> {
 
 // The wall as it seems to someone who has felt only these spots. Grease under chalk can't be felt.
 pub fn Wall.as_known(self, felt: [Spot]) -> Wall {
+  claim every spot: Spot {
+    result.hold(spot)?.flaw == if felt.has(spot) { @flaw(spot) } else { none }
+  }
+
   var known = copy self
-  for spot in @spots() {
+  spots = @spots()
+  for at, spot in spots {
+    invariant every other: Spot { (known.hold(other) is none) == (@hold(other) is none) }
+    invariant every done in spots[..at] {
+      known.hold(done)?.flaw == if felt.has(done) { @flaw(done) } else { none }
+    }
+
     if edit known.holds[spot.row][spot.column] is some(hold) {
       hold.flaw = if felt.has(spot) { @flaw(spot) } else { none }
     }
