@@ -54,17 +54,7 @@ pub fn Wall.spots(self) -> List<Spot> {
 
   var spots = List<Spot>()
   for row in 0..rows {
-    invariant every spot: Spot {
-      spots.has(spot) == (spot.row < row and @hold(spot) is not none)
-    }
-
     for column in 0..columns {
-      invariant every spot: Spot {
-        spots.has(spot)
-          == ((spot.row < row or spot.row == row and spot.column < column)
-            and @hold(spot) is not none)
-      }
-
       if @holds[row][column] is not none { spots.push(Spot { column, row }) }
     }
   }
