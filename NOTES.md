@@ -1,14 +1,7 @@
 # Notes
 
 ## Open questions
-SPEC.md is a short brief. These are the readings that most change the game.
-
-- **What happens on a hold that's worse than it looks?** A climber feels it on touching it, and a
-  move that the other holds can't bear is refused. Nobody falls: a bad hold costs moves.
-- **How does chalk help?** It shows where hands have been, and it also dries a greasy hold for
-  everyone who climbs later.
-- **Who is boldest, when climbers differ?** Whoever bid the fewest moves. The points allow for the
-  difference, since a bid is measured against the shortest route for its own climber.
+None.
 
 ## Rules that must always hold
 1. My climber can get to the top of every wall that I'm given, whoever climbed before me.
@@ -16,20 +9,26 @@ SPEC.md is a short brief. These are the readings that most change the game.
    keep bear my weight.
 3. Chalk is on every hold that a hand has touched, and nowhere else.
 4. Nobody sees my bid until the bidding is over, and all that they see of my climb is its chalk.
-5. The boldest bid climbs first.
+5. The boldest climbs first, and that's whoever bid the fewest moves, whatever their climber.
 6. I score if I reach the top within my bid, and never otherwise.
 7. Nobody can hold up my game by going quiet or leaving.
+8. When a wall is finished, I see every flaw that it was set with, and no other, whoever touched it.
+9. Until then, I'm shown only the flaws that I've felt myself.
 
 ## Other rules
 - A bid is final, and from 1 to 99. Of two equal bids, the earlier climbs first.
 - Someone who doesn't bid in time sits that wall out. Everyone is warned 30 seconds before the
   bidding or a turn ends, and either may run up to a second over.
+- Nobody falls, and a bad hold costs moves. A climber feels it on touching it, and a move that the
+  other holds can't bear is refused.
 - A move that's refused isn't counted, and its hold isn't touched.
 - Everyone starts on the same four sound holds. The starting handholds get chalk like any others.
 - Chalk appears when a turn ends, however it ends, so it doesn't help the climber who leaves it.
+- Chalk dries a greasy hold for later climbers. It looks and feels sound until the wall is finished.
 - The shortest route that a bid is scored against is the one on the wall without chalk, and is at
   most 20 moves. If chalk opens a shorter one, a bid can score more than 10.
-- When a wall is finished, everyone sees its flaws, their own shortest route and who kept their bid.
+- When a wall is finished, players and watchers see its flaws, all of its chalk and who kept their
+  bid. Each player also sees their own shortest route.
 - Climbers are dealt afresh for each wall, and no two players get the same one.
 - Someone who joins during a game watches, and is dealt in on the next wall with no points.
 - Someone who leaves loses their bid and their points, even if they come back under the same name.

@@ -43,7 +43,8 @@ Each player connects with a line-by-line client, such as `nc 127.0.0.1 7411`, an
 
 A move takes one limb to a free hold. Every two limbs have to stay within your reach (the grid is
 40 cm), your feet below your hands, and the three holds that you keep have to bear your 60 kg. A
-greasy or loose hold bears half, and chalk dries a greasy one for everyone who follows.
+greasy or loose hold bears half, and chalk dries a greasy one for everyone who follows. When a
+wall is finished, everyone sees all of its flaws, even the grease under the chalk, as in `*H~`.
 
 A kept bid scores 10, less 1 for each move that it's over your climber's shortest route, and at
 least 1. The first on the wall gets 3 more for keeping theirs. The most points after three walls win.
@@ -55,6 +56,8 @@ least 1. The first on the wall gets 3 more for keeping theirs. The most points a
   each hold are only tested.
 - After each turn, the wall's chalk is exactly where hands have been in the turns so far.
 - Chalk never spoils a route, so a wall that could be climbed still can be.
+- What a climber knows of the wall has just the flaws that could be felt where their hands and feet
+  have been. That dried grease can't be felt, and that pictures show no more, is only tested.
 - A bid that's accepted joins the line, and nobody climbs while a bolder bid is waiting.
 - Nobody gets more moves than they bid. A player who's still in the round earns points exactly when
   they reached the top within their bid, and a bolder bid never earns less for the same climb.
@@ -63,6 +66,6 @@ least 1. The first on the wall gets 3 more for keeping theirs. The most points a
 for moves. It's proved that no wall is dealt without them. That the search soon finds such a wall,
 and that its routes are the shortest, is only tested.
 
-**Only tested:** that bids, moves and unfelt flaws stay secret; the number of points and their
-totals; the order of equal bids; the time limits; joining and leaving; the commands; and all that's
-drawn or said.
+**Only tested:** that bids, moves and unfelt flaws stay secret; that a finished wall shows all of its
+flaws and chalk; the number of points and their totals; the order of equal bids; the time limits;
+joining and leaving; the commands; and all that's drawn or said.
