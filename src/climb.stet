@@ -1,6 +1,6 @@
 // One climber's moves up one wall, and the chalk that they leave.
 import ./climber { Climber }
-import ./stance { Limb, Move, MoveRefusal, Stance, is_in_reach, start, support }
+import ./stance { Limb, Move, MoveRefusal, Stance, bears, is_in_reach, start }
 import ./wall { Spot, Wall }
 
 // `stances` has the stance before each move, and then the current one.
@@ -91,6 +91,6 @@ pub proof fn chalk_never_hinders(route: Climb, later: Wall) {
 
   // No hold bears less than it did.
   prove every limb: Limb, spot: Spot {
-    support(route.wall, route.climber, limb, spot) <= support(later, route.climber, limb, spot)
+    bears(route.wall, route.climber, limb, spot) <= bears(later, route.climber, limb, spot)
   }
 }

@@ -1,6 +1,6 @@
 // Where a climber's limbs are, and the rule for moving one of them.
 import ./climber { Climber, weight }
-import ./wall { Shape, Spot, Wall, rows, spacing }
+import ./wall { Hold, Shape, Spot, Wall, rows, spacing }
 
 pub table Limb | code: Str | title: Str   | is_hand: Bool {
   left_hand    | "lh"      | "left hand"  | true
@@ -52,7 +52,11 @@ pub fn Stance.after(self, move: Move) -> Stance {
   }
 }
 
-pub fn Stance.is_at_top(self) -> Bool { max(@left_hand.row, @right_hand.row) == rows - 1 }
+pub fn Stance.is_at_top(self) -> Bool {
+  claim result == any limb: Limb { limb.is_hand and @spot(limb).row == rows - 1 }
+
+  max(@left_hand.row, @right_hand.row) == rows - 1
+}
 
 // How many kg a sound hold of this shape bears for the limb.
 pub fn rating(shape: Shape, climber: Climber, limb: Limb) -> Int {
@@ -61,6 +65,8 @@ pub fn rating(shape: Shape, climber: Climber, limb: Limb) -> Int {
 
 // How many kg the limb really gets from a spot.
 pub fn support(wall: Wall, climber: Climber, limb: Limb, spot: Spot) -> Int {
+  claim result == bears(wall, climber, limb, spot)
+
   // Nothing bears more than it looks as if it would.
   claim 0
     <= result
@@ -69,6 +75,37 @@ pub fn support(wall: Wall, climber: Climber, limb: Limb, spot: Spot) -> Int {
   hold = wall.hold(spot) else return 0
   sound = rating(hold.shape, climber, limb)
   if wall.flaw(spot) is none { sound } else { sound / 2 }
+}
+
+// What a hold bears, as the claims state it. It calls none of the code that it judges.
+pub spec fn bears(wall: Wall, climber: Climber, limb: Limb, spot: Spot) -> Int {
+  hold = wall.holds[spot.row][spot.column] else return 0
+  sound = match limb {
+    :left_hand | :right_hand => hold.shape.hand_rating * climber.strength / 100
+    :left_foot | :right_foot => hold.shape.foot_rating
+  }
+
+  match hold.flaw {
+    none => sound
+    some(:loose) => sound / 2
+    some(:greasy) => if wall.chalk.has(spot) { sound } else { sound / 2 }
+  }
+}
+
+// Of two holds of one shape, a flawed one bears half as much, rounded down. Chalk makes up for
+// grease, and does nothing for a loose hold.
+pub proof fn flaws_halve(flawed: Wall, sound: Wall, climber: Climber, limb: Limb, spot: Spot) {
+  require flawed.hold(spot) is some(hold) and sound.hold(spot) == Hold { shape: hold.shape }
+
+  spec borne = support(flawed, climber, limb, spot)
+  spec whole = support(sound, climber, limb, spot)
+  claim if flawed.is_set_with(:loose, spot) { borne == whole / 2 }
+  claim if flawed.is_set_with(:greasy, spot) {
+    borne == if flawed.chalk.has(spot) { whole } else { whole / 2 }
+  }
+
+  // No hold is useless.
+  claim borne > 0
 }
 
 // How many kg the other three limbs bear while this one moves.
@@ -141,7 +178,7 @@ pub spec fn is_in_reach(climber: Climber, a: Spot, b: Spot) -> Bool {
 
 // What a limb can bear during a move.
 spec fn Stance.load(self, wall: Wall, climber: Climber, move: Move, limb: Limb) -> Int {
-  if limb == move.limb { 0 } else { support(wall, climber, limb, @spot(limb)) }
+  if limb == move.limb { 0 } else { bears(wall, climber, limb, @spot(limb)) }
 }
 
 // The moves that are allowed for one limb.

@@ -42,8 +42,15 @@ pub data Wall { holds: Grid, chalk: Set<Spot> = Set() }
 
 pub fn Wall.hold(self, spot: Spot) -> Hold? { @holds[spot.row][spot.column] }
 
+pub spec fn Wall.is_set_with(self, flaw: Flaw, spot: Spot) -> Bool {
+  @holds[spot.row][spot.column] is some(hold) and hold.flaw == flaw
+}
+
 // The flaw that a limb would feel there now.
 pub fn Wall.flaw(self, spot: Spot) -> Flaw? {
+  claim (result == :loose) == @is_set_with(:loose, spot)
+  claim (result == :greasy) == (@is_set_with(:greasy, spot) and not @chalk.has(spot))
+
   flaw = try (try @hold(spot)).flaw
   if flaw is :greasy and @chalk.has(spot) { none } else { flaw }
 }
