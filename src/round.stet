@@ -4,7 +4,7 @@ import ./climber { Climber }
 import ./command { MoveCount, Name }
 import ./plan { Plan }
 import ./setter { Problem }
-import ./stance { Move }
+import ./stance { Move, start }
 import ./turn { Bid, Turn }
 import ./wall { Spot, Wall }
 
@@ -36,6 +36,28 @@ pub type Round {
     every later in @waiting { current.bid.moves <= later.moves }
   }
   claim if @stage is :over { @waiting.is_empty() }
+  claim every i in 0..@finished.size, j in 0..i { @finished[j].bid.moves <= @finished[i].bid.moves }
+  claim every done in @finished, later in @waiting { done.bid.moves <= later.moves }
+  claim if @stage is :climbing(current) {
+    every done in @finished { done.bid.moves <= current.bid.moves }
+  }
+
+  // Each player has one bid at most, and so one turn.
+  claim every i in 0..@waiting.size, j in 0..i { @waiting[j].player != @waiting[i].player }
+  claim every i in 0..@finished.size, j in 0..i {
+    @finished[j].bid.player != @finished[i].bid.player
+  }
+  claim every done in @finished, later in @waiting { done.bid.player != later.player }
+  claim if @stage is :climbing(current) {
+    (every later in @waiting { later.player != current.bid.player })
+      and every done in @finished { done.bid.player != current.bid.player }
+  }
+
+  // Nobody waits in line who has left, or with a climber that they weren't dealt.
+  claim every later in @waiting { @climber_of(later.player) == later.climber }
+
+  // Only the first on the wall finds no chalk there.
+  claim every i, done in @finished { done.climb.wall.chalk.is_empty() == (i == 0) }
 
 // However a round has gone, each climber has a way to the top of the wall as it is now.
 pub proof fn stays_climbable(round: Round, climber: Climber) {
@@ -92,11 +114,27 @@ pub fn Round.undecided(self) -> List<Name> {
 
 // Of two equal bids, the earlier one climbs first.
 pub fn Round.bid(edit self, player: Name, moves: MoveCount) fails Refusal {
+  claim succeeds
+    == (old @stage is :bidding
+      and (any entrant in @entrants { entrant.player == player })
+      and every earlier in old @waiting { earlier.player != player })
   claim if succeeds {
     any placed in @waiting { placed.player == player and placed.moves == moves }
   }
 
   claim every earlier in old @waiting { @waiting.has(earlier) }
+
+  // It goes behind every bid that's as bold, and the others keep their order.
+  claim if succeeds {
+    any place, placed in @waiting {
+      placed.player == player
+        and @waiting.without(place) == old @waiting
+        and every later in @waiting[place + 1..] { later.moves > moves }
+    }
+  }
+
+  claim if fails { @waiting == old @waiting }
+  claim identical(self, Round { ..old self, waiting: @waiting })
 
   climber = @climber_of(player) else fail Refusal.not_dealt_in
   if @stage is not :bidding { fail Refusal.bidding_over }
@@ -122,6 +160,10 @@ pub fn Round.advance(edit self) {
   claim if old @stage is :climbing(ended) { identical(@finished, old @finished + [ended]) }
 
   if @stage is :climbing(ended) {
+    // Every turn leaves some chalk, since the hands begin on the wall.
+    prove every done in @finished { done.climb.has_handled(start.left_hand) }
+    prove @wall.chalk.has(start.left_hand) == not @finished.is_empty()
+
     @wall = ended.climb.chalked_wall()
     @finished.push(ended)
   }
@@ -135,6 +177,16 @@ pub fn Round.make(edit self, player: Name, move: Move) {
       and before.bid.player == player
       and not before.is_over()
       and before.climb.stance().allows(@wall, before.bid.climber, move))
+  claim if succeeds {
+    old @stage is :climbing(before)
+      and @stage is :climbing(current)
+      and current.bid == before.bid
+      and current.climb.moves == before.climb.moves + [move]
+      and current.climb.stance() == before.climb.stance().after(move)
+  }
+
+  claim if fails { identical(@stage, old @stage) }
+  claim identical(self, Round { ..old self, stage: @stage })
 
   if edit @stage is :climbing(current) and current.bid.player == player and not current.is_over() {
     return current.make(move)
@@ -145,6 +197,8 @@ pub fn Round.make(edit self, player: Name, move: Move) {
 
 // A turn that has begun stays on record, since its chalk does.
 pub fn Round.withdraw(edit self, player: Name) {
+  claim @waiting == (old @waiting).filter(bid => bid.player != player)
+
   @entrants.retain(entrant => entrant.player != player)
   if @waiting.find_where(bid => bid.player == player) is some(at) { _ = @waiting.remove(at) }
 }

@@ -23,7 +23,11 @@ pub fn Turn.new(bid: Bid, face: Wall) -> Turn { Turn { bid, climb: Climb(face, b
 
 pub fn Turn.moves_left(self) -> Int { @bid.moves - @climb.moves.size }
 
-pub fn Turn.is_over(self) -> Bool { @climb.is_at_top() or @moves_left() == 0 }
+pub fn Turn.is_over(self) -> Bool {
+  claim result == (@climb.is_at_top() or @climb.moves.size == @bid.moves)
+
+  @climb.is_at_top() or @moves_left() == 0
+}
 
 pub fn Turn.make(edit self, move: Move) fails MoveRefusal {
   require not @is_over()
