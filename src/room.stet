@@ -19,7 +19,8 @@ pub table JoinRefusal | message: Str {
   room_full           | "That room is full. Pick another with: join NAME ROOM"
 }
 
-data Player { name: Name, points: Int = 0 }
+// `missed` has this game's rounds that were finished before the player joined.
+data Player { name: Name, points: Int = 0, missed: ProofOnly<List<Round>> = proof_only([]) }
 
 pub const bidding_time = 5m
 pub const turn_time = 4m
@@ -30,10 +31,38 @@ data Timer { deadline: MonotonicTime, has_warned: Bool = false }
 
 data Game { round: Round, upcoming: List<Deal>, timer: Timer }
 
-pub type Room { players: List<Player> = [], game: Game? = none, notices: List<Notice> = [] }
+// `played` has this game's finished rounds.
+pub type Room {
+  players: List<Player> = [],
+  game: Game? = none,
+  notices: List<Notice> = [],
+  played: ProofOnly<List<Round>> = proof_only([]),
+}
   claim @players.size <= max_players
+  claim every i in 0..@players.size, j in 0..i { @players[i].name != @players[j].name }
 
-pub fn Room.new() -> Room { Room {} }
+  // A score is the sum of what the player has earned on each wall since they joined.
+  claim every player in @players {
+    player.missed.size <= @played.size
+      and player.points == @played[player.missed.size..].sum(round => round.earned(player.name))
+  }
+
+  // Each wall that's been left behind was played out, and is counted once.
+  claim every round in @played { round.stage is :over }
+  claim every pub method {
+    if (old self).counts_every_wall() { @counts_every_wall() }
+  }
+
+spec fn Room.counts_every_wall(self) -> Bool {
+  game = @game else return @played.is_empty()
+  @played.size + 1 + game.upcoming.size == walls_per_game
+}
+
+pub fn Room.new() -> Room {
+  claim result.counts_every_wall()
+
+  Room {}
+}
 
 pub fn Room.is_empty(self) -> Bool { @players.is_empty() }
 
@@ -59,7 +88,7 @@ pub fn Room.join(edit self, name: Name) {
   if @players.any(player => player.name == name) { fail JoinRefusal.name_taken }
   if @players.size >= max_players { fail JoinRefusal.room_full }
   @tell_everyone("{name} joins.")
-  @players.push(Player { name })
+  @players.push(Player { name, missed: @played })
   @tell(name, "Welcome, {name}. Here: {@names().join(", ")}.")
   if @game is none {
     @tell(name, "Once there are {min_players} to {max_players} of you, anyone can type: start")
@@ -174,6 +203,8 @@ fn Room.advance_if_done(edit self, now: MonotonicTime) {
 
 // Ends the bidding or the turn, and begins whatever comes next.
 fn Room.advance(edit self, now: MonotonicTime) {
+  claim if (old self).counts_every_wall() { @counts_every_wall() }
+
   match @round().stage {
     :bidding => @tell_everyone(report.bids(@round()))
     :climbing(turn) => @tell_everyone("{turn.bid.player} is off the wall.")
@@ -187,9 +218,13 @@ fn Room.advance(edit self, now: MonotonicTime) {
 }
 
 fn Room.finish_round(edit self, now: MonotonicTime) {
+  proved require @game is some(game) and game.round.stage is :over
+  claim if (old self).counts_every_wall() { @counts_every_wall() }
+
   Game { round, upcoming, .. } = @game.take() else panic("no game is under way")
   for name in @names() { @tell(name, report.results(round, name)) }
   for edit player in @players { player.points += round.points_of(player.name) }
+  @played = proof_only(@played + [round])
 
   ranked = @players.sorted_by(player => -player.points)
   @tell_everyone("Scores: {ranked.map(player => "{player.name} {player.points}").join(", ")}.")
@@ -201,14 +236,30 @@ fn Room.finish_round(edit self, now: MonotonicTime) {
 }
 
 fn Room.finish_game(edit self) {
-  best = @players.map(player => player.points).max() else return
-  winners = @players.filter(player => player.points == best).map(player => player.name)
-  verdict = match winners {
-    _ if best == 0 => "The wall wins."
+  claim every player in @players { player.points == 0 }
+
+  verdict = match winners(@players) {
+    [] => "The wall wins."
     [winner] => "{winner} wins!"
-    else => "{winners.join(" and ")} share the win!"
+    several => "{several.join(" and ")} share the win!"
   }
 
   @tell_everyone("Game over. {verdict} To play again, type: start")
-  for edit player in @players { player.points = 0 }
+  for edit player in @players { player = Player { name: player.name } }
+  @played = proof_only([])
+}
+
+// Equal scores share the win. If nobody scored, nobody wins.
+fn winners(players: [Player]) -> List<Name> {
+  claim every name: Name {
+    result.has(name) == any player in players {
+      player.name == name
+        and player.points > 0
+        and every rival in players { rival.points <= player.points }
+    }
+  }
+
+  best = players.map(player => player.points).max() else return []
+  if best <= 0 { return [] }
+  players.filter(player => player.points == best).map(player => player.name)
 }

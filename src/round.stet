@@ -207,6 +207,9 @@ pub fn Round.par(self, climber: Climber) -> Size { @problem.route(climber).moves
 
 pub fn Round.points(self, done: Turn) -> Int {
   claim (result > 0) == (done.climb.is_at_top() and done.climb.moves.size <= done.bid.moves)
+  claim every place in 0..@finished.size {
+    if identical(done, @finished[place]) { result == @worth(place) }
+  }
 
   done.points(@par(done.bid.climber))
 }
@@ -214,10 +217,25 @@ pub fn Round.points(self, done: Turn) -> Int {
 // Someone who left and came back under the same name starts again from nothing.
 pub fn Round.points_of(self, player: Name) -> Int {
   claim (result > 0) == (@climber_of(player) is not none and @has_kept_bid(player))
+  claim result == @earned(player)
 
   if @climber_of(player) is none { return 0 }
   kept = @finished.first_where(done => done.bid.player == player and done.climb.is_at_top())
   @points(kept else return 0)
+}
+
+// What the finished turn at this place in the order scores, as README.md gives it.
+spec fn Round.worth(self, place: Int) -> Int {
+  done = @finished.get(place) else return 0
+  if not done.climb.is_at_top() { return 0 }
+  spare = done.bid.moves - @problem.route(done.bid.climber).moves.size
+  max(10 - spare, 1) + if place == 0 { 3 } else { 0 }
+}
+
+pub spec fn Round.earned(self, player: Name) -> Int {
+  if every entrant in @entrants { entrant.player != player } { return 0 }
+  place = @finished.find_where(done => done.bid.player == player) else return 0
+  @worth(place)
 }
 
 spec fn Round.has_kept_bid(self, player: Name) -> Bool {
