@@ -1,4 +1,6 @@
 // A room of players, the game that they play, and what each of them is told.
+part progress
+
 import ./command { Action, Name }
 import ./plan { PlanTooLong }
 import ./report
@@ -47,19 +49,25 @@ pub type Room {
       and player.points == @played[player.missed.size..].sum(round => round.earned(player.name))
   }
 
-  // Each wall that's been left behind was played out, and is counted once.
+  // Each of those walls was played out. `is_settled` says that none is skipped or counted twice.
   claim every round in @played { round.stage is :over }
+
+  // Nobody can hold up a game. It only waits for someone who's there, nothing gives it more stages
+  // to play, and each stage ends by its deadline, as `tick` claims.
+  claim if @game is some(game) { game.round.entrants.size <= max_players }
   claim every pub method {
-    if (old self).counts_every_wall() { @counts_every_wall() }
+    if (old self).is_settled() {
+      @is_settled() and (old @game is none or @stages_left() <= (old self).stages_left())
+    }
   }
 
-spec fn Room.counts_every_wall(self) -> Bool {
-  game = @game else return @played.is_empty()
-  @played.size + 1 + game.upcoming.size == walls_per_game
-}
+  // Only these three can change a game that's under way, and each claims when it ends a stage.
+  claim every pub method except [act, leave, tick] {
+    if old @game is not none { identical(@game, old @game) }
+  }
 
 pub fn Room.new() -> Room {
-  claim result.counts_every_wall()
+  claim result.is_settled()
 
   Room {}
 }
@@ -98,6 +106,15 @@ pub fn Room.join(edit self, name: Name) {
 }
 
 pub fn Room.leave(edit self, name: Name, now: MonotonicTime) {
+  claim every player in @players { player.name != name }
+  claim if (old self).is_settled() and old @game is some(before) {
+    if leaving_ends_stage(before.round, name) {
+      @has_moved_on_from(old self, now)
+    } else {
+      @carries_on_from(old self)
+    }
+  }
+
   @players.retain(player => player.name != name)
   @tell_everyone("{name} leaves.")
   edit game = @game else return
@@ -113,6 +130,11 @@ pub fn Room.start_refusal(self) -> Text? {
 
 pub fn Room.start(edit self, name: Name, deals: [Deal], now: MonotonicTime) {
   require deals.size == walls_per_game
+  claim if old @game is none {
+    (@game is not none) == (@players.size >= 2)
+      and @stages_left() <= max_stages
+      and if @game is some(game) { game.has_full_time(now) }
+  }
 
   if @start_refusal() is some(refusal) { return @tell(name, refusal) }
   @tell_everyone("{name} starts a game.")
@@ -141,6 +163,14 @@ fn Room.current_game(self) -> edit Game { @game else panic("no game is under way
 fn Room.round(self) -> edit Round { @current_game().round }
 
 pub fn Room.act(edit self, name: Name, action: Action, now: MonotonicTime) {
+  claim if (old self).is_settled() and old @game is some(before) {
+    if action_ends_stage(before.round, name, action) {
+      @has_moved_on_from(old self, now)
+    } else {
+      @carries_on_from(old self)
+    }
+  }
+
   if @game is none { return @tell(name, "No game is under way. Type: start") }
   @perform(name, action, now) catch e {
     @tell(name, match e {
@@ -153,6 +183,15 @@ pub fn Room.act(edit self, name: Name, action: Action, now: MonotonicTime) {
 
 // An action that fails has changed nothing.
 fn Room.perform(edit self, name: Name, action: Action, now: MonotonicTime) {
+  claim if (old self).is_settled() and old @game is some(before) {
+    @is_settled()
+      and if action_ends_stage(before.round, name, action) {
+        @has_moved_on_from(old self, now)
+      } else {
+        @carries_on_from(old self)
+      }
+  }
+
   match action {
     :look => @tell(name, report.look(@round(), name))
     :rehearse(move) => {
@@ -182,11 +221,21 @@ fn Room.perform(edit self, name: Name, action: Action, now: MonotonicTime) {
 
 // Whether `tick` has anything to do.
 pub fn Room.is_due(self, now: MonotonicTime) -> Bool {
+  claim if @game is some(game) and now >= game.timer.deadline { result }
+
   timer = (@game else return false).timer
   now >= if timer.has_warned { timer.deadline } else { timer.deadline - warning_time }
 }
 
 pub fn Room.tick(edit self, now: MonotonicTime) {
+  claim if (old self).is_settled() and old @game is some(before) {
+    if now >= before.timer.deadline {
+      @has_moved_on_from(old self, now)
+    } else {
+      @carries_on_from(old self)
+    }
+  }
+
   if not @is_due(now) { return }
   if now < @current_game().timer.deadline {
     @current_game().timer.has_warned = true
@@ -198,12 +247,28 @@ pub fn Room.tick(edit self, now: MonotonicTime) {
 }
 
 fn Room.advance_if_done(edit self, now: MonotonicTime) {
+  claim if (old self).is_consistent() and old @game is some(before) {
+    @is_settled()
+      and if before.round.has_nothing_to_wait_for() {
+        @has_moved_on_from(old self, now)
+      } else {
+        identical(@game, old @game)
+      }
+  }
+
+  claim @names() == (old self).names()
+
   if @round().is_stage_done() { @advance(now) }
 }
 
 // Ends the bidding or the turn, and begins whatever comes next.
 fn Room.advance(edit self, now: MonotonicTime) {
-  claim if (old self).counts_every_wall() { @counts_every_wall() }
+  claim if (old self).is_consistent() { @is_settled() and @has_moved_on_from(old self, now) }
+  claim @names() == (old self).names()
+
+  if @game is some(game) {
+    proof round.line_is_short(game.round)
+  }
 
   match @round().stage {
     :bidding => @tell_everyone(report.bids(@round()))
@@ -219,7 +284,14 @@ fn Room.advance(edit self, now: MonotonicTime) {
 
 fn Room.finish_round(edit self, now: MonotonicTime) {
   proved require @game is some(game) and game.round.stage is :over
-  claim if (old self).counts_every_wall() { @counts_every_wall() }
+  claim if (old self).counts_every_wall() { @is_settled() }
+  claim @names() == (old self).names()
+  claim old @game is some(before) and match @game {
+    some(game) => game.round.stage is :bidding
+      and game.upcoming.size == before.upcoming.size - 1
+      and game.has_full_time(now)
+    none => before.upcoming.is_empty() or @players.size < 2
+  }
 
   Game { round, upcoming, .. } = @game.take() else panic("no game is under way")
   for name in @names() { @tell(name, report.results(round, name)) }

@@ -101,11 +101,26 @@ fn Round.planner(self, player: Name) -> Int fails Refusal {
 }
 
 pub fn Round.rehearse(edit self, player: Name, move: Move) {
+  claim @differs_only_in_plans(old self)
+
   edit entrant = @entrants[@planner(player)]
   entrant.plan.add(@wall, entrant.climber, move)
 }
 
-pub fn Round.undo(edit self, player: Name) { @entrants[@planner(player)].plan.undo() }
+pub fn Round.undo(edit self, player: Name) {
+  claim @differs_only_in_plans(old self)
+
+  @entrants[@planner(player)].plan.undo()
+}
+
+spec fn Round.differs_only_in_plans(self, earlier: Round) -> Bool {
+  identical(self, Round { ..earlier, entrants: @entrants })
+    and @entrants.size == earlier.entrants.size
+    and every i, entrant in @entrants {
+      entrant.player == earlier.entrants[i].player
+        and entrant.climber == earlier.entrants[i].climber
+    }
+}
 
 // Those who are dealt in, but have no bid waiting.
 pub fn Round.undecided(self) -> List<Name> {
@@ -146,11 +161,40 @@ pub fn Round.bid(edit self, player: Name, moves: MoveCount) fails Refusal {
 
 // Whether the bidding or the turn has nothing left to wait for.
 pub fn Round.is_stage_done(self) -> Bool {
+  claim result == @has_nothing_to_wait_for()
+
   match @stage {
     :bidding => @undecided().is_empty()
     :climbing(current) => current.is_over() or @climber_of(current.bid.player) is none
     :over => false
   }
+}
+
+pub spec fn Round.has_nothing_to_wait_for(self) -> Bool {
+  match @stage {
+    :bidding => every entrant in @entrants { @has_bid(entrant.player) }
+    :climbing(current) => current.climb.is_at_top()
+      or current.climb.moves.size == current.bid.moves
+      or every entrant in @entrants { entrant.player != current.bid.player }
+    :over => false
+  }
+}
+
+// Whether everyone has bid but this player.
+pub spec fn Round.awaits_only(self, player: Name) -> Bool {
+  (any entrant in @entrants { entrant.player == player })
+    and every entrant in @entrants { @has_bid(entrant.player) == (entrant.player != player) }
+}
+
+pub spec fn Round.has_bid(self, player: Name) -> Bool {
+  any placed in @waiting { placed.player == player }
+}
+
+// No more bids wait than there are players.
+pub proof fn line_is_short(round: Round) {
+  claim round.waiting.size <= round.entrants.size
+
+  pigeonhole(round.waiting, bid => bid.player, round.entrants.map(entrant => entrant.player))
 }
 
 // Ends the bidding or the turn, wherever it has got to, and calls the next bidder to the wall.
@@ -198,6 +242,7 @@ pub fn Round.make(edit self, player: Name, move: Move) {
 // A turn that has begun stays on record, since its chalk does.
 pub fn Round.withdraw(edit self, player: Name) {
   claim @waiting == (old @waiting).filter(bid => bid.player != player)
+  claim @entrants == (old @entrants).filter(entrant => entrant.player != player)
 
   @entrants.retain(entrant => entrant.player != player)
   if @waiting.find_where(bid => bid.player == player) is some(at) { _ = @waiting.remove(at) }

@@ -1,0 +1,90 @@
+// The terms in which Room's claims say when a bidding or a turn ends, and that a game can't stall.
+// A stage is one wall's bidding, or one turn.
+part of room
+
+// No game has more stages than this, since each wall has a bidding and a turn for each player.
+const max_stages = walls_per_game * (1 + max_players)
+
+// Between calls, a game is always waiting for someone who's in the room and has something to do.
+spec fn Room.is_settled(self) -> Bool {
+  @is_consistent() and not (@game is some(game) and game.round.has_nothing_to_wait_for())
+}
+
+spec fn Room.is_consistent(self) -> Bool {
+  @counts_every_wall()
+    and if @game is some(game) {
+      game.round.stage is not :over and every entrant in game.round.entrants {
+        any player in @players { player.name == entrant.player }
+      }
+    }
+}
+
+spec fn Room.counts_every_wall(self) -> Bool {
+  game = @game else return @played.is_empty()
+  @played.size + 1 + game.upcoming.size == walls_per_game
+}
+
+// The most stages that may yet be played, including this one.
+spec fn Room.stages_left(self) -> Int {
+  game = @game else return 0
+  game.upcoming.size * (1 + max_players) + match game.round.stage {
+    :bidding => 1 + max_players
+    :climbing(_) => 1 + game.round.waiting.size
+    :over => 0
+  }
+}
+
+spec fn Game.is_at_stage_of(self, earlier: Game) -> Bool {
+  @upcoming.size == earlier.upcoming.size and match earlier.round.stage {
+    :bidding => @round.stage is :bidding
+    :climbing(turn) => @round.stage is :climbing(current) and current.bid == turn.bid
+    :over => false
+  }
+}
+
+// It's still the same bidding or the same turn, and its deadline hasn't moved.
+spec fn Room.carries_on_from(self, earlier: Room) -> Bool {
+  earlier.game is some(before)
+    and @game is some(game)
+    and game.is_at_stage_of(before)
+    and game.timer.deadline == before.timer.deadline
+    and @stages_left() <= earlier.stages_left()
+}
+
+// The bidding or the turn has ended, and whatever comes next has its full time. A game only ends
+// before its last wall if a player would be left alone.
+spec fn Room.has_moved_on_from(self, earlier: Room, now: MonotonicTime) -> Bool {
+  before = earlier.game else return false
+  @stages_left() < earlier.stages_left() and match @game {
+    some(game) => not game.is_at_stage_of(before) and game.has_full_time(now)
+    none => before.upcoming.is_empty() or @players.size < 2
+  }
+}
+
+spec fn Game.has_full_time(self, now: MonotonicTime) -> Bool {
+  @timer.deadline == now + if @round.stage is :bidding { 5m } else { 4m }
+}
+
+// The bidding ends with its last bid. A turn ends when its climber drops, reaches the top, or makes
+// the last move that they bid.
+spec fn action_ends_stage(round: Round, name: Name, action: Action) -> Bool {
+  match round.stage {
+    :bidding => action is :bid(_) and round.awaits_only(name)
+    :climbing(turn) => name == turn.bid.player and match action {
+      :drop => true
+      :move(move) => turn.climb.stance().allows(round.wall, turn.bid.climber, move)
+        and (turn.climb.stance().after(move).is_at_top()
+          or turn.climb.moves.size + 1 == turn.bid.moves)
+      :look | :rehearse(_) | :undo | :bid(_) => false
+    }
+    :over => false
+  }
+}
+
+spec fn leaving_ends_stage(round: Round, name: Name) -> Bool {
+  match round.stage {
+    :bidding => round.awaits_only(name)
+    :climbing(turn) => name == turn.bid.player
+    :over => false
+  }
+}
