@@ -88,3 +88,48 @@ spec fn leaving_ends_stage(round: Round, name: Name) -> Bool {
     :over => false
   }
 }
+
+// All that's claimed of an action in a game that's under way.
+spec fn Room.follows_action(
+  self,
+  earlier: Room,
+  name: Name,
+  action: Action,
+  now: MonotonicTime,
+) -> Bool {
+  before = earlier.game else return false
+  if action_ends_stage(before.round, name, action) { return @has_moved_on_from(earlier, now) }
+  game = @game else return false
+  @carries_on_from(earlier)
+    and identical(game.round.finished, before.round.finished)
+    and shows_any_bid(game.round, before.round, name, action)
+    and shows_any_move(game.round, before.round, name, action)
+}
+
+// A player's first bid joins the line, and nothing else changes it.
+spec fn shows_any_bid(round: Round, before: Round, name: Name, action: Action) -> Bool {
+  may_bid =
+    before.stage is :bidding and before.climber_of(name) is not none and not before.has_bid(name)
+  if may_bid and action is :bid(moves) {
+    any place, placed in round.waiting {
+      placed.player == name
+        and placed.moves == moves
+        and round.waiting.without(place) == before.waiting
+    }
+  } else {
+    round.waiting == before.waiting
+  }
+}
+
+// A climber's move is made if it's allowed, and nothing else changes their climb.
+spec fn shows_any_move(round: Round, before: Round, name: Name, action: Action) -> Bool {
+  :climbing(turn) = before.stage else return true
+  :climbing(current) = round.stage else return false
+  if name == turn.bid.player
+      and action is :move(move)
+      and turn.climb.stance().allows(before.wall, turn.bid.climber, move) {
+    current.climb.moves == turn.climb.moves + [move]
+  } else {
+    current.climb.moves == turn.climb.moves
+  }
+}

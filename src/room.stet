@@ -163,12 +163,8 @@ fn Room.current_game(self) -> edit Game { @game else panic("no game is under way
 fn Room.round(self) -> edit Round { @current_game().round }
 
 pub fn Room.act(edit self, name: Name, action: Action, now: MonotonicTime) {
-  claim if (old self).is_settled() and old @game is some(before) {
-    if action_ends_stage(before.round, name, action) {
-      @has_moved_on_from(old self, now)
-    } else {
-      @carries_on_from(old self)
-    }
+  claim if (old self).is_settled() and old @game is not none {
+    @follows_action(old self, name, action, now)
   }
 
   if @game is none { return @tell(name, "No game is under way. Type: start") }
@@ -183,13 +179,8 @@ pub fn Room.act(edit self, name: Name, action: Action, now: MonotonicTime) {
 
 // An action that fails has changed nothing.
 fn Room.perform(edit self, name: Name, action: Action, now: MonotonicTime) {
-  claim if (old self).is_settled() and old @game is some(before) {
-    @is_settled()
-      and if action_ends_stage(before.round, name, action) {
-        @has_moved_on_from(old self, now)
-      } else {
-        @carries_on_from(old self)
-      }
+  claim if (old self).is_settled() and old @game is not none {
+    @is_settled() and @follows_action(old self, name, action, now)
   }
 
   match action {
