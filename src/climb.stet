@@ -53,6 +53,8 @@ pub fn Climb.known_wall(self) -> Wall {
     result.hold(spot)?.flaw == if @has_touched(spot) { @wall.flaw(spot) } else { none }
   }
 
+  claim result.looks_like(@wall)
+
   @wall.as_known(@stances.flat_map(held => Limb.all.map(limb => held.spot(limb))))
 }
 

@@ -69,16 +69,24 @@ pub fn Wall.spots(self) -> List<Spot> {
   spots
 }
 
+// Whether the walls have the same holds and the same chalk, whatever their flaws.
+pub spec fn Wall.looks_like(self, other: Wall) -> Bool {
+  identical(@chalk, other.chalk)
+    and every spot: Spot { @hold(spot)?.shape == other.hold(spot)?.shape }
+}
+
 // The wall as it seems to someone who has felt only these spots. Grease under chalk can't be felt.
 pub fn Wall.as_known(self, felt: [Spot]) -> Wall {
   claim every spot: Spot {
     result.hold(spot)?.flaw == if felt.has(spot) { @flaw(spot) } else { none }
   }
 
+  claim result.looks_like(self)
+
   var known = copy self
   spots = @spots()
   for at, spot in spots {
-    invariant every other: Spot { (known.hold(other) is none) == (@hold(other) is none) }
+    invariant known.looks_like(self)
     invariant every done in spots[..at] {
       known.hold(done)?.flaw == if felt.has(done) { @flaw(done) } else { none }
     }
