@@ -14,6 +14,8 @@ pub fn Plan.new() -> Plan { Plan {} }
 
 // Chalk is all that can change on a wall, and that has no effect where there are no flaws.
 pub fn Plan.rehearsed(self, face: Wall, climber: Climber) -> Climb {
+  claim identical(result.wall, face.as_it_looks())
+
   var climb = Climb(face.as_it_looks(), climber)
   for move in @moves {
     climb.make(move) catch _ { panic("a plan is only for one wall") }

@@ -3,16 +3,36 @@ import ./climb { Climb }
 import ./command { Name }
 import ./round { Round }
 import ./stance { Move }
-import ./view
+import ./view { depicts }
+import ./wall { Wall }
 
 // The round as this player may see it.
 pub fn look(round: Round, player: Name) -> Text {
-  if round.turn_of(player) is some(turn) {
-    left = turn.moves_left().with_noun("move", "moves")
-    return "{view.climb_view(turn.climb)}\n{plan_line(round, player)}Your turn: {left} left."
+  // A climber is shown the flaws that they've felt, and nobody else is shown any.
+  claim if round.turn_of(player) is some(turn) {
+    depicts(result, turn.climb.known_wall())
+  } else {
+    depicts(result, round.wall.as_it_looks())
   }
 
-  "{view.picture(round.wall.as_it_looks(), round.climber_of(player), none)}\n{status(round)}"
+  if round.turn_of(player) is some(turn) {
+    left = turn.moves_left().with_noun("move", "moves")
+    return captioned(
+      view.climb_view(turn.climb),
+      "{plan_line(round, player)}Your turn: {left} left.",
+    )
+  }
+
+  captioned(view.picture(round.wall.as_it_looks(), round.climber_of(player), none), status(round))
+}
+
+fn captioned(picture: Str, caption: Str) -> Text {
+  claim every face: Wall {
+    if depicts(picture, face) { depicts(result, face) }
+  }
+
+  proof parts_join(picture, '\n', caption)
+  "{picture}\n{caption}"
 }
 
 fn plan_line(round: Round, player: Name) -> Text {
@@ -21,11 +41,14 @@ fn plan_line(round: Round, player: Name) -> Text {
 }
 
 pub fn rehearsal(round: Round, player: Name) -> Text {
+  claim depicts(result, round.wall.as_it_looks())
+
   entrant = round.entrant(player) else panic("only an entrant rehearses")
   climb = entrant.plan.rehearsed(round.wall, entrant.climber)
+  proof wall.is_same_wall(climb.known_wall(), round.wall.as_it_looks())
   count = climb.moves.size.with_noun("move", "moves")
   verdict = if climb.is_at_top() { "to the top, if the holds are as they look" } else { "so far" }
-  "{view.climb_view(climb)}\n{plan_line(round, player)}Rehearsed: {count} {verdict}."
+  captioned(view.climb_view(climb), "{plan_line(round, player)}Rehearsed: {count} {verdict}.")
 }
 
 fn status(round: Round) -> Text {
@@ -43,7 +66,7 @@ pub fn briefing(round: Round, player: Name) -> Text {
     "{who} {view.describe_climber(entrant.climber)}."
   })
 
-  lines.push(view.climb_view(Climb(round.wall, climber)))
+  lines.push(view.climb_view(Climb(round.wall.as_it_looks(), climber)))
   lines.push("In how few moves can you get a hand to the top? Rehearse with: try LIMB HOLD")
   lines.join("\n")
 }
@@ -62,20 +85,38 @@ pub fn after_move(round: Round, player: Name, move: Move) -> Text {
   "{felt}\n{if turn.is_over() { "You're out of moves." } else { look(round, player) }}"
 }
 
-// The wall's secrets and everyone's points. This is only for when the round is over.
+const results_heading = "\nThe wall as it really was:\n"
+
+// The wall's secrets and everyone's points.
 pub fn results(round: Round, player: Name) -> Text {
+  proved require round.stage is :over
+  claim reveals(result, round)
+
   climber = round.climber_of(player)
-  var lines: List<Text> = ["\nThe wall as it really was:", view.picture(round.wall, climber, none)]
+  var lines: List<Text> = [view.picture(round.wall, climber, none)]
   if climber is some(own) {
     lines.push("Your shortest route: {view.list_moves(round.problem.route(own).moves)}")
   }
 
   for turn in round.finished {
+    invariant lines.size > 0 and depicts(lines[0], round.wall)
+
     outcome = if turn.climb.is_at_top() { "kept" } else { "missed" }
     points = round.points(turn).with_noun("point", "points")
     par = round.par(turn.bid.climber)
     lines.push("{turn.bid.player} {outcome} a bid of {turn.bid.moves} (shortest {par}): {points}.")
   }
 
-  lines.join("\n")
+  proof view.text_may_follow(lines, round.wall)
+  results_heading + lines.join("\n")
+}
+
+// Whether the text opens with a picture of every flaw that the wall was set with, and its chalk.
+pub spec fn reveals(text: [u8], round: Round) -> Bool {
+  opaque
+
+  text.starts_with(results_heading) and depicts(text[results_heading.size..], Wall {
+    holds: round.problem.wall.holds,
+    chalk: round.wall.chalk,
+  })
 }

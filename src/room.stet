@@ -82,6 +82,8 @@ pub fn Room.take_notices(edit self) -> List<Notice> { replace(edit @notices, [])
 fn Room.tell(edit self, to: Name, text: Str) { @notices.push(Notice { to, text }) }
 
 fn Room.tell_everyone(edit self, text: Str) {
+  claim (old @notices).is_prefix_of(@notices)
+
   for player in @players { @notices.push(Notice { to: player.name, text }) }
 }
 
@@ -143,6 +145,16 @@ pub fn Room.start(edit self, name: Name, deals: [Deal], now: MonotonicTime) {
 
 // Deals the first of these walls to everyone who's here.
 fn Room.begin_round(edit self, deals: [Deal], now: MonotonicTime) {
+  claim (old @notices).is_prefix_of(@notices)
+  claim identical(@players, old @players) and identical(@played, old @played)
+  claim @game is some(game)
+    and game.round.stage is :bidding
+    and game.round.waiting.is_empty()
+    and game.round.entrants.size == @players.size
+    and (every i, entrant in game.round.entrants { entrant.player == @players[i].name })
+    and game.upcoming.size == deals.size - 1
+    and game.has_full_time(now)
+
   deal = deals[0]
   entrants = List.filled_by(@players.size, i => {
     Entrant { player: @players[i].name, climber: deal.climbers[i] }
@@ -277,6 +289,7 @@ fn Room.finish_round(edit self, now: MonotonicTime) {
   proved require @game is some(game) and game.round.stage is :over
   claim if (old self).counts_every_wall() { @is_settled() }
   claim @names() == (old self).names()
+  claim old @game is some(finished) and @has_told_results(finished.round)
   claim old @game is some(before) and match @game {
     some(game) => game.round.stage is :bidding
       and game.upcoming.size == before.upcoming.size - 1
@@ -285,12 +298,11 @@ fn Room.finish_round(edit self, now: MonotonicTime) {
   }
 
   Game { round, upcoming, .. } = @game.take() else panic("no game is under way")
-  for name in @names() { @tell(name, report.results(round, name)) }
+  @tell_results(round)
   for edit player in @players { player.points += round.points_of(player.name) }
   @played = proof_only(@played + [round])
 
-  ranked = @players.sorted_by(player => -player.points)
-  @tell_everyone("Scores: {ranked.map(player => "{player.name} {player.points}").join(", ")}.")
+  @tell_everyone(scores(@players))
   if upcoming.is_empty() or @players.size < min_players {
     @finish_game()
   } else {
@@ -298,8 +310,34 @@ fn Room.finish_round(edit self, now: MonotonicTime) {
   }
 }
 
+fn Room.tell_results(edit self, round: Round) {
+  proved require round.stage is :over
+  claim @has_told_results(round)
+  claim identical(self, Room { ..old self, notices: @notices })
+
+  for player in @players {
+    @notices.push(Notice { to: player.name, text: report.results(round, player.name) })
+  }
+}
+
+// Players and watchers alike are shown the wall as it really was.
+spec fn Room.has_told_results(self, round: Round) -> Bool {
+  every player in @players {
+    any notice in @notices {
+      notice.to == player.name and report.reveals(notice.text, round)
+    }
+  }
+}
+
+fn scores(players: [Player]) -> Text {
+  ranked = players.sorted_by(player => -player.points)
+  "Scores: {ranked.map(player => "{player.name} {player.points}").join(", ")}."
+}
+
 fn Room.finish_game(edit self) {
+  claim (old @notices).is_prefix_of(@notices)
   claim every player in @players { player.points == 0 }
+  claim @names() == (old self).names() and @played.is_empty() and identical(@game, old @game)
 
   verdict = match winners(@players) {
     [] => "The wall wins."

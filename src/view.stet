@@ -24,11 +24,13 @@ pub spec fn depicts(text: [u8], face: Wall) -> Bool {
   lines.size > rows and every row: Row { is_line_of(lines[rows - 1 - row], face, row) }
 }
 
-pub proof fn text_may_follow(text: [u8], rest: [u8], face: Wall) {
-  require depicts(text, face)
-  claim depicts(text + "\n" + rest, face)
+pub proof fn text_may_follow(pieces: [[u8]], face: Wall) {
+  require pieces.size > 0 and depicts(pieces[0], face)
+  claim depicts(pieces.join("\n"), face)
 
-  parts_join(text, '\n', rest)
+  last = pieces.size - 1
+  parts_join(pieces[..last].join("\n"), '\n', pieces[last])
+  if last > 0 { text_may_follow(pieces[..last], face) }
 }
 
 // A row's cells come after its number, which takes three bytes.
@@ -140,7 +142,7 @@ pub fn climb_view(climb: Climb) -> Text {
   drawn = picture(known, climb.climber, held)
   if climb.is_at_top() { return drawn }
   options = Limb.all.map(limb => limb_options(known, climb.climber, held, limb)).join("\n")
-  proof text_may_follow(drawn, options, known)
+  proof parts_join(drawn, '\n', options)
   "{drawn}\n{options}"
 }
 

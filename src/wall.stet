@@ -75,6 +75,23 @@ pub spec fn Wall.looks_like(self, other: Wall) -> Bool {
     and every spot: Spot { @hold(spot)?.shape == other.hold(spot)?.shape }
 }
 
+// There's nothing more to a wall than how it looks and the flaws that it's set with.
+pub proof fn is_same_wall(a: Wall, b: Wall) {
+  require a.looks_like(b), every spot: Spot { a.hold(spot)?.flaw == b.hold(spot)?.flaw }
+  claim identical(a, b)
+
+  prove every row: Row, column: Column { a.holds[row][column] == b.holds[row][column] } by {
+    has_same_hold(a, b, Spot { column, row })
+  }
+
+  prove every row: Row { a.holds[row] == b.holds[row] }
+}
+
+proof fn has_same_hold(a: Wall, b: Wall, at: Spot) {
+  require a.looks_like(b), every spot: Spot { a.hold(spot)?.flaw == b.hold(spot)?.flaw }
+  claim a.holds[at.row][at.column] == b.holds[at.row][at.column]
+}
+
 // The wall as it seems to someone who has felt only these spots. Grease under chalk can't be felt.
 pub fn Wall.as_known(self, felt: [Spot]) -> Wall {
   claim every spot: Spot {
