@@ -58,7 +58,7 @@ pub fn Climb.known_wall(self) -> Wall {
   @wall.as_known(@stances.flat_map(held => Limb.all.map(limb => held.spot(limb))))
 }
 
-spec fn Climb.has_touched(self, spot: Spot) -> Bool {
+pub spec fn Climb.has_touched(self, spot: Spot) -> Bool {
   any held in @stances { held.limb_on(spot) is not none }
 }
 
@@ -95,4 +95,12 @@ pub proof fn chalk_never_hinders(route: Climb, later: Wall) {
   prove every limb: Limb, spot: Spot {
     bears(route.wall, route.climber, limb, spot) <= bears(later, route.climber, limb, spot)
   }
+}
+
+// There's nothing more to a climb than its wall, its climber and its moves.
+pub proof fn moves_settle_climb(a: Climb, b: Climb) {
+  require identical(a.wall, b.wall), a.climber == b.climber, a.moves == b.moves
+  claim identical(a, b)
+
+  prove every i in 0..a.stances.size { a.stances[i] == b.stances[i] }
 }

@@ -15,6 +15,7 @@ pub fn Plan.new() -> Plan { Plan {} }
 // Chalk is all that can change on a wall, and that has no effect where there are no flaws.
 pub fn Plan.rehearsed(self, face: Wall, climber: Climber) -> Climb {
   claim identical(result.wall, face.as_it_looks())
+  claim result.climber == climber and result.moves == @moves
 
   var climb = Climb(face.as_it_looks(), climber)
   for move in @moves {

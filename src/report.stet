@@ -1,10 +1,13 @@
 // What players are told about a round. Nothing here gives away a bid or a climb before its time.
+part secrecy
+
 import ./climb { Climb }
 import ./command { Name }
-import ./round { Round }
-import ./stance { Move }
+import ./round { Entrant, Round }
+import ./stance { Limb, Move }
+import ./turn { Turn }
 import ./view { depicts }
-import ./wall { Wall }
+import ./wall { Spot, Wall }
 
 // The round as this player may see it.
 pub fn look(round: Round, player: Name) -> Text {
@@ -61,14 +64,15 @@ fn status(round: Round) -> Text {
 
 pub fn briefing(round: Round, player: Name) -> Text {
   climber = round.climber_of(player) else panic("only an entrant is briefed")
-  var lines = round.entrants.map(entrant => {
-    who = if entrant.player == player { "You are" } else { "{entrant.player} is" }
-    "{who} {view.describe_climber(entrant.climber)}."
-  })
-
+  var lines = round.entrants.map(entrant => introduction(entrant, player))
   lines.push(view.climb_view(Climb(round.wall.as_it_looks(), climber)))
   lines.push("In how few moves can you get a hand to the top? Rehearse with: try LIMB HOLD")
   lines.join("\n")
+}
+
+fn introduction(entrant: Entrant, to: Name) -> Text {
+  who = if entrant.player == to { "You are" } else { "{entrant.player} is" }
+  "{who} {view.describe_climber(entrant.climber)}."
 }
 
 // The bids, in the order that they'll be climbed. This is only for when the bidding ends.

@@ -124,6 +124,8 @@ spec fn Round.differs_only_in_plans(self, earlier: Round) -> Bool {
 
 // Those who are dealt in, but have no bid waiting.
 pub fn Round.undecided(self) -> List<Name> {
+  claim result == @entrants.map(entrant => entrant.player).filter(name => not @has_bid(name))
+
   @entrants.map(entrant => entrant.player).filter(name => @waiting.all(bid => bid.player != name))
 }
 
