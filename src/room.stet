@@ -89,6 +89,11 @@ fn Room.tell_everyone(edit self, text: Str) {
 
 // Tells one player one thing, and the others another.
 fn Room.tell_each(edit self, name: Name, own: Str, others: Str) {
+  claim (old @notices).is_prefix_of(@notices)
+  claim every notice in @notices[(old @notices).size..] {
+    notice.to == name or notice.text == others
+  }
+
   for player in @players {
     @notices.push(Notice { to: player.name, text: if player.name == name { own } else { others } })
   }
@@ -179,6 +184,12 @@ pub fn Room.act(edit self, name: Name, action: Action, now: MonotonicTime) {
     @follows_action(old self, name, action, now)
   }
 
+  claim if (old self).is_settled()
+      and old @game is some(before)
+      and not action_ends_stage(before.round, name, action) {
+    @has_kept_private(old self, name, action)
+  }
+
   if @game is none { return @tell(name, "No game is under way. Type: start") }
   @perform(name, action, now) catch e {
     @tell(name, match e {
@@ -189,10 +200,23 @@ pub fn Room.act(edit self, name: Name, action: Action, now: MonotonicTime) {
   }
 }
 
+// All that the others have been told of the action is that a bid was made.
+spec fn Room.has_kept_private(self, earlier: Room, name: Name, action: Action) -> Bool {
+  earlier.notices.is_prefix_of(@notices) and every notice in @notices[earlier.notices.size..] {
+    notice.to == name or (action is :bid(_) and notice.text == "{name} has bid.")
+  }
+}
+
 // An action that fails has changed nothing.
 fn Room.perform(edit self, name: Name, action: Action, now: MonotonicTime) {
   claim if (old self).is_settled() and old @game is not none {
     @is_settled() and @follows_action(old self, name, action, now)
+  }
+
+  claim if (old self).is_settled()
+      and old @game is some(before)
+      and not action_ends_stage(before.round, name, action) {
+    @has_kept_private(old self, name, action)
   }
 
   match action {
@@ -255,7 +279,7 @@ fn Room.advance_if_done(edit self, now: MonotonicTime) {
       and if before.round.has_nothing_to_wait_for() {
         @has_moved_on_from(old self, now)
       } else {
-        identical(@game, old @game)
+        identical(self, old self)
       }
   }
 
