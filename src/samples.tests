@@ -1,4 +1,5 @@
 // Walls and moves for the tests, written as players would see and type them.
+import random { Rng }
 import ./climb { Climb }
 import ./climber { Climber }
 import ./stance { Limb, Move }
@@ -48,6 +49,16 @@ pub fn climbed(face: Wall, climber: Climber, route: [Move]) -> Climb {
   var climb = Climb(face, climber)
   for step in route { climb.make(step) }
   climb
+}
+
+pub fn allowed_moves(climb: Climb) -> List<Move> {
+  Limb.all.flat_map(limb => climb.stance().moves(climb.wall, climb.climber, limb))
+}
+
+// A move to one of the wall's holds, which may well be refused. Low holds are the likeliest.
+pub fn any_move(face: Wall, edit rng: Rng) -> Move {
+  spots = face.spots()
+  Move { limb: Limb.all[rng.below(4)], to: spots[rng.below(1 + rng.below(spots.size))] }
 }
 
 // A picture of a wall, read back from the text. Its cells go from a1 to g10, without their padding.
