@@ -1,0 +1,240 @@
+// Plays drawn games with a full room, and checks what's announced against a plain referee.
+import random { Rng }
+import ./climb { Climb }
+import ./climber { Climber }
+import ./command { Action, Name }
+import ./room { Room }
+import ./samples { allowed_moves, any_move }
+import ./setter { Deal }
+import ./wall { Wall }
+
+// The rules as README.md and NOTES.md give them. It shares only the rule for a move with the code,
+// and that's proved. `number` is the wall's, or 0 between games, and `bids` are in order of
+// arrival.
+data Referee {
+  deals: List<Deal>,
+  scores: Map<Name, Int> = Map(),
+  number: Int = 0,
+  face: Wall,
+  dealt: Map<Name, Climber> = Map(),
+  bids: List<(Name, Int)> = [],
+  turn: Attempt? = none,
+  results: List<Text> = [],
+  earned: Map<Name, Int> = Map(),
+  deadline: MonotonicTime,
+  has_warned: Bool = false,
+  said: List<Text> = [],
+}
+
+data Attempt { name: Name, bid: Int, climb: Climb }
+
+fn Referee.allow(edit self, time: Duration, now: MonotonicTime) {
+  @deadline = now + time
+  @has_warned = false
+}
+
+fn Referee.deal_wall(edit self, now: MonotonicTime) {
+  deal = @deals[@number]
+  @number += 1
+  @face = deal.problem.wall
+  @dealt = Map()
+  for i, name in @scores.keys() { @dealt[name] = deal.climbers[i] }
+  @results = []
+  @earned = Map()
+  @said.push("=== Wall {@number} of 3 ===")
+  @allow(5m, now)
+}
+
+fn Referee.end_stage(edit self, now: MonotonicTime) {
+  if @turn.take() is some(turn) {
+    @score(turn)
+  } else if @bids.is_empty() {
+    @said.push("Nobody bid.")
+  } else {
+    bids = @bids.sorted_by(bid => bid.1).map(bid => "{bid.0} {bid.1}")
+    @said.push("The bids: {bids.join(", ")}.")
+  }
+
+  boldest = @bids.find_min_by(bid => bid.1) else return @end_wall(now)
+  (name, bid) = @bids.remove(boldest)
+  @turn = Attempt { name, bid, climb: Climb(@face, @dealt.get(name) else panic("not dealt in")) }
+  @allow(4m, now)
+}
+
+fn Referee.score(edit self, turn: Attempt) {
+  shortest = @deals[@number - 1].problem.route(turn.climb.climber).moves.size
+  var points = 0, outcome = "missed"
+  if turn.climb.is_at_top() {
+    points = max(10 + shortest - turn.bid, 1) + if @results.is_empty() { 3 } else { 0 }
+    outcome = "kept"
+  }
+
+  worth = if points == 1 { "1 point" } else { "{points} points" }
+  @results.push("{turn.name} {outcome} a bid of {turn.bid} (shortest {shortest}): {worth}.")
+  @earned[turn.name] = points
+  @face = turn.climb.chalked_wall()
+  @said.push("{turn.name} is off the wall.")
+}
+
+fn Referee.end_wall(edit self, now: MonotonicTime) {
+  for name, points in @earned {
+    if edit @scores.get(name) is some(score) { score += points }
+  }
+
+  ranked = @scores.entry_list().sorted_by(entry => -entry.value)
+  @said += @results
+  @said.push("Scores: {ranked.map(entry => "{entry.key} {entry.value}").join(", ")}.")
+  if @number < 3 and ranked.size >= 2 { return @deal_wall(now) }
+
+  best = ranked.filter(entry => entry.value > 0 and entry.value == ranked[0].value)
+  names = best.map(entry => entry.key).join(" and ")
+  verdict = match best.size {
+    0 => "The wall wins."
+    1 => "{names} wins!"
+    else => "{names} share the win!"
+  }
+
+  @said.push("Game over. {verdict} To play again, type: start")
+  for name in @scores.keys() { @scores[name] = 0 }
+  @number = 0
+}
+
+fn Referee.leave(edit self, name: Name, now: MonotonicTime) {
+  @scores.retain((each, _) => each != name)
+  if @number == 0 { return }
+  @dealt.retain((each, _) => each != name)
+  @earned.retain((each, _) => each != name)
+  @bids.retain(bid => bid.0 != name)
+  is_done = if @turn is some(turn) { turn.name == name } else { @bids.size == @dealt.size }
+  if is_done { @end_stage(now) }
+}
+
+fn Referee.act(edit self, name: Name, action: Action, now: MonotonicTime) {
+  if @number == 0 { return }
+  if edit @turn is some(turn) {
+    if turn.name != name { return }
+    if action is :move(move) {
+      turn.climb.make(move) catch _ {}
+    }
+
+    is_done = action is :drop or turn.climb.is_at_top() or turn.climb.moves.size == turn.bid
+    if is_done { @end_stage(now) }
+  } else if action is :bid(moves) and @dealt.has(name) and @bids.all(bid => bid.0 != name) {
+    @bids.push((name, moves))
+    if @bids.size == @dealt.size { @end_stage(now) }
+  }
+}
+
+fn Referee.tick(edit self, now: MonotonicTime) {
+  if @number == 0 { return }
+  if now >= @deadline {
+    @said.push("Time's up.")
+    @end_stage(now)
+  } else if now + 30s >= @deadline and not @has_warned {
+    @said.push("30 seconds left.")
+    @has_warned = true
+  }
+}
+
+const announcements: List<Text> = [
+  "=== Wall", "The bids:", "Nobody bid.", "is off the wall.", " a bid of ", "Scores:", "Game over.",
+  "seconds left.", "Time's up.",
+]
+
+// Everyone in the room has been told just what the referee said, and nobody else anything.
+fn Referee.check(edit self, edit room: Room) {
+  notices = room.take_notices()
+  expect notices.all(notice => @scores.has(notice.to))
+  for name, _ in @scores {
+    told = notices.filter(notice => notice.to == name).map(notice => notice.text).join("\n")
+    heard = told.lines().filter(line => announcements.any(words => line.contains(words)))
+    expect heard.join("\n") == @said.join("\n")
+  }
+
+  @said = []
+  expect (room.start_refusal() == "A game is already under way.") == (@number > 0)
+}
+
+// Usually this helps the game along, so that bids are kept. Otherwise it's anything, by anyone.
+fn Referee.draw_action(self, anyone: Name, edit rng: Rng) -> (Name, Action) {
+  if @number > 0 and rng.chance(0.85) {
+    problem = @deals[@number - 1].problem
+    if @turn is some(turn) {
+      moves = allowed_moves(turn.climb)
+      planned = problem.route(turn.climb.climber).moves.get(turn.climb.moves.size)
+      if planned is some(move) and moves.has(move) { return (turn.name, :move(move)) }
+      if rng.choice(moves) is some(move) { return (turn.name, :move(move)) }
+    } else if @dealt.get(anyone) is some(climber) {
+      spare = [-1, 0, 0, 0, 1, 2, 12][rng.below(7)]
+      return (anyone, :bid(problem.route(climber).moves.size + spare))
+    }
+  }
+
+  (
+    anyone,
+    match rng.below(6) {
+      0 => :look
+      1 => :undo
+      2 => :drop
+      3 => :bid(rng.between(1, 99))
+      4 => :rehearse(any_move(@face, edit rng))
+      else => :move(any_move(@face, edit rng))
+    },
+  )
+}
+
+// Seven people compete for the six seats. In some games they seldom leave or go quiet, and in
+// others often.
+test "whatever six players do, they hear what a referee would say, and can't stall the game" (
+  seed: u64,
+) {
+  var rng = random.new(seed), room = Room(), now = Clock.monotonic()
+  deals = setter.deal_walls(seed, 3)
+  var referee = Referee { deals, face: deals[0].problem.wall, deadline: now }
+  for i in 0..6 {
+    room.join(Name("p{i}"))
+    referee.scores[Name("p{i}")] = 0
+  }
+
+  unrest = [0.01, 0.05, 0.3][rng.below(3)]
+  for _ in 0..rng.between(20, 400) {
+    name = Name("p{rng.below(7)}")
+    if not referee.scores.has(name) {
+      if referee.scores.size == 6 {
+        expect room.join(name) fails :room_full
+      } else if rng.chance(0.3) {
+        room.join(name)
+        referee.scores[name] = 0
+      }
+    } else if referee.number == 0 {
+      room.start(name, deals, now)
+      if referee.scores.size >= 2 { referee.deal_wall(now) }
+    } else if not rng.chance(unrest) {
+      (actor, action) = referee.draw_action(name, edit rng)
+      room.act(actor, action, now)
+      referee.act(actor, action, now)
+    } else if rng.chance(0.5) {
+      room.leave(name, now)
+      referee.leave(name, now)
+    } else {
+      now = max(now, referee.deadline - [31s, 30s, 1s, 0s][rng.below(4)])
+    }
+
+    // This asks the room whether it's due, as the server's timer does.
+    if room.is_due(now) { room.tick(now) }
+    referee.tick(now)
+    referee.check(edit room)
+    now += 1s
+  }
+
+  // Now everyone goes quiet. Three biddings and eighteen turns take 87 minutes.
+  limit = now + 87m
+  while referee.number > 0 {
+    now = max(now, referee.deadline)
+    room.tick(now)
+    referee.tick(now)
+    referee.check(edit room)
+  }
+
+  expect now <= limit
+}
