@@ -84,6 +84,84 @@ test "a game goes on to its end though one player hangs up and another goes quie
   })
 }
 
+// Seats p0 to p5, and starts their game.
+fn start_full_room() {
+  for i in 0..6 { _ = join("p{i}") }
+  _ = send("p0", "start")
+}
+
+test "six who bid and then go quiet are each called in time, and keep their seats" with scenarios {
+  with_server(() => {
+    start_full_room()
+    for number in 1..=3 {
+      for i in 0..6 { _ = send("p{i}", "bid {9 + i}") }
+      for i in 0..6 {
+        wait(3m + 50s)
+        expect not receive("p0").contains("Time's up.")
+        told = write_bytes("p0", "", 12s).bytes().utf8_lossy()
+        expect told.starts_with("Time's up.\np{i} is off the wall.")
+        expect told.contains("Game over.") == (number == 3 and i == 5)
+      }
+    }
+
+    for i in 1..6 { expect receive("p{i}").contains("Game over.") }
+  })
+}
+
+test "a climber who stops reading holds nobody up" with scenarios {
+  with_server(() => {
+    start_full_room()
+    for i in 0..6 { _ = send("p{i}", "bid {9 + i}") }
+
+    // The answers come to far more than the connection holds, and the timeout leaves them unread.
+    _ = write_bytes("p0", "{"look\n".repeat(300)}drop\n", 0s)
+    wait(1s)
+    expect send("p1", "look").ends_with("p0 is on the wall.\n")
+    wait(4m)
+    expect receive("p1").contains("Your turn: 10 moves left.")
+  })
+}
+
+test "the last bid and three players leaving at once end the bidding just once" with scenarios {
+  with_server(() => {
+    start_full_room()
+    for i in 0..3 { _ = send("p{i}", "bid {9 + i}") }
+    lines = [("p0", "quit"), ("p3", "bid 20"), ("p4", "quit"), ("p5", "quit")]
+    _ = simulate(only: [], () => tasks.map(lines, ((name, line)) => send(name, line)))
+    told = receive("p1")
+    expect told.count("The bids: ") == 1 and told.contains("p1 10, p2 11, p3 20.")
+    expect send("p1", "look").ends_with("Your turn: 10 moves left.\n")
+  })
+}
+
+// With a seed, both rooms get the same wall. Ann's two climbs both chalk b3 and nothing else.
+test "rivals and watchers are sent the same bytes whatever is done in secret" with scenarios {
+  with_server(() => {
+    secrets = [
+      ("cave", "try lh c4\nbid 3", "lh b3\nlf d2\nlook"),
+      ("roof", "bid 7", "lf d2\nlh g9\nlf c1\nlh b3\nlh c3"),
+    ]
+
+    heard = secrets.map(((room, bidding, climbing)) => {
+      for name in ["ann", "bob"] { _ = send("{name}-{room}", "join {name} {room}") }
+      _ = send("ann-{room}", "start")
+      var told = send("cat-{room}", "join cat {room}")
+      expect send("ann-{room}", bidding).contains("You bid")
+      for name in ["bob", "cat"] { told += send("{name}-{room}", "look") }
+
+      // The bids are public from here on.
+      _ = send("bob-{room}", "bid 20")
+      _ = receive("cat-{room}")
+      expect send("ann-{room}", climbing).contains("b3 is greasy!")
+      for name in ["bob", "cat"] { told += send("{name}-{room}", "look") }
+      _ = send("ann-{room}", "drop")
+      told + receive("bob-{room}") + receive("cat-{room}")
+    })
+
+    expect heard[0] == heard[1] and heard[0].contains("ann is off the wall.")
+  })
+}
+
 // On this wall, b3, d2 and f9 are greasy, and c4 and c8 are loose. Ann climbs first.
 fn start_first_wall() {
   for name in ["ann", "bob"] { _ = join(name) }

@@ -21,6 +21,12 @@ test "walls differ, are short, and hide flaws, but never on a starting hold" {
   expect layouts.size == 30 and 3 * 30 <= flaws <= 9 * 30
 }
 
+test "each wall deals every climber once, and not always in one order" {
+  deals = deal_walls(1, 6)
+  expect deals.all(deal => deal.climbers.sorted_by(climber => Int(climber)) == Climber.all)
+  expect deals.any(deal => deal.climbers != deals[0].climbers)
+}
+
 test "a seed repeats its wall" {
   var first = random.new(7), second = random.new(7)
   expect set_problem(edit first).wall == set_problem(edit second).wall
