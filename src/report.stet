@@ -34,7 +34,6 @@ fn captioned(picture: Str, caption: Str) -> Text {
     if depicts(picture, face) { depicts(result, face) }
   }
 
-  proof parts_join(picture, '\n', caption)
   "{picture}\n{caption}"
 }
 
@@ -103,8 +102,6 @@ pub fn results(round: Round, player: Name) -> Text {
   }
 
   for turn in round.finished {
-    invariant lines.size > 0 and depicts(lines[0], round.wall)
-
     outcome = if turn.climb.is_at_top() { "kept" } else { "missed" }
     points = round.points(turn).with_noun("point", "points")
     par = round.par(turn.bid.climber)

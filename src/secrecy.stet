@@ -36,7 +36,6 @@ pub proof fn look_keeps_secrets(a: Round, b: Round, viewer: Name) {
 
   ground_is_alike(a, b, viewer)
   if a.stage is :bidding { undecided_are_alike(a, b, viewer) }
-  prove status(a) == status(b)
   if a.stage is :climbing(turn) and b.stage is :climbing(other) and turn.bid.player == viewer {
     climbs_are_drawn_alike(turn.climb, other.climb)
   }
@@ -72,9 +71,6 @@ pub proof fn move_report_keeps_secrets(a: Round, b: Round, viewer: Name, move: M
   }
 
   look_keeps_secrets(a, b, viewer)
-  if a.turn_of(viewer) is some(turn) and b.turn_of(viewer) is some(other) {
-    prove view.feel(turn.climb.wall, move.to) == view.feel(other.climb.wall, move.to)
-  }
 }
 
 // Whether a move is refused, and why, gives away no flaw that the climber hasn't felt.
@@ -84,7 +80,6 @@ pub proof fn refusal_keeps_secrets(a: Turn, b: Turn, move: Move) {
     == b.climb.stance().refusal(b.climb.wall, b.bid.climber, move)
 
   held = a.climb.stance()
-  prove every limb: Limb { a.climb.has_touched(held.spot(limb)) }
   prove every limb: Limb {
     stance.support(a.climb.wall, a.bid.climber, limb, held.spot(limb))
       == stance.support(b.climb.wall, a.bid.climber, limb, held.spot(limb))
@@ -99,8 +94,6 @@ proof fn ground_is_alike(a: Round, b: Round, viewer: Name) {
   claim plan_line(a, viewer) == plan_line(b, viewer)
 
   wall.is_same_wall(a.wall.as_it_looks(), b.wall.as_it_looks())
-  prove a.entrants.find_where(each => each.player == viewer)
-    == b.entrants.find_where(each => each.player == viewer)
 }
 
 proof fn climbs_are_drawn_alike(a: Climb, b: Climb) {
@@ -117,8 +110,4 @@ proof fn climbs_are_drawn_alike(a: Climb, b: Climb) {
 proof fn undecided_are_alike(a: Round, b: Round, viewer: Name) {
   require seem_alike(a, b, viewer), a.stage is :bidding
   claim a.undecided() == b.undecided()
-
-  names = a.entrants.map(entrant => entrant.player)
-  prove names == b.entrants.map(entrant => entrant.player)
-  prove names.filter(name => not a.has_bid(name)) == names.filter(name => not b.has_bid(name))
 }

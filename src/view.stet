@@ -29,7 +29,6 @@ pub proof fn text_may_follow(pieces: [[u8]], face: Wall) {
   claim depicts(pieces.join("\n"), face)
 
   last = pieces.size - 1
-  parts_join(pieces[..last].join("\n"), '\n', pieces[last])
   if last > 0 { text_may_follow(pieces[..last], face) }
 }
 
@@ -49,13 +48,8 @@ fn row_line(face: Wall, row: Row, held: Stance?, key: Str) -> Text {
   label = "{row + 1}".pad_start(2)
   line = "{label} {cells.join("")}| {key}"
   prove label.size == 2 and line[3 + 6 * columns] == '|'
-  prove every column: Column { line.bytes[3 + 6 * column..9 + 6 * column] == cells[column] }
   trimmed = line.trim_end()
   prove trimmed.size > 3 + 6 * columns
-  prove every column: Column {
-    trimmed.bytes[3 + 6 * column..9 + 6 * column] == cells[column]
-  }
-
   trimmed
 }
 
@@ -80,7 +74,6 @@ proof fn lines_split_back(lines: [[u8]]) {
   claim lines.join("\n").parts('\n') == lines
 
   last = lines.size - 1
-  parts_join(lines[..last].join("\n"), '\n', lines[last])
   if last > 0 { lines_split_back(lines[..last]) }
 }
 
@@ -142,7 +135,6 @@ pub fn climb_view(climb: Climb) -> Text {
   drawn = picture(known, climb.climber, held)
   if climb.is_at_top() { return drawn }
   options = Limb.all.map(limb => limb_options(known, climb.climber, held, limb)).join("\n")
-  proof parts_join(drawn, '\n', options)
   "{drawn}\n{options}"
 }
 
