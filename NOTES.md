@@ -14,6 +14,8 @@ None.
 7. Nobody can hold up my game by going quiet or leaving.
 8. When a wall is finished, I see every flaw that it was set with, and no other, whoever touched it.
 9. Until then, I'm shown only the flaws that I've felt myself.
+10. My score is the sum of my points on this game's walls since I joined.
+11. My turn ends only at the top, at the end of my bid, when I drop or leave, or by the clock.
 
 ## Other rules
 - A bid is final, and from 1 to 99. Of two equal bids, the earlier climbs first.

@@ -50,22 +50,47 @@ A kept bid scores 10, less 1 for each move that it's over your climber's shortes
 least 1. The first on the wall gets 3 more for keeping theirs. The most points after three walls win.
 
 ## What's proved, checked and tested
+The proofs are about one room, and about calls that return. Nothing proves that the code can't panic.
+
 **Proved**
-- A move is accepted exactly when it's that player's turn and the rule above allows it, and nobody
-  is ever stretched beyond their reach. No hold bears more than it looks as if it would. The kg for
-  each hold are only tested.
-- After each turn, the wall's chalk is exactly where hands have been in the turns so far.
-- Chalk never spoils a route, so a wall that could be climbed still can be.
-- What a climber knows of the wall has just the flaws that could be felt where their hands and feet
-  have been. That dried grease can't be felt, and that pictures show no more, is only tested.
-- A bid that's accepted joins the line, and nobody climbs while a bolder bid is waiting.
-- Nobody gets more moves than they bid. A player who's still in the round earns points exactly when
-  they reached the top within their bid, and a bolder bid never earns less for the same climb.
+- **Moves.** A move is accepted exactly when it's that player's turn and the rule above allows it,
+  and nobody is ever stretched beyond their reach. A hold bears just what its shape and the climber's
+  strength give, or half of that if it's loose, or greasy with no chalk.
+- **Chalk.** After each turn, it's exactly where hands have been in the turns so far. It never
+  spoils a route, so a wall that could be climbed still can be.
+- **Bids.** A player who's dealt in gets one bid while the bidding is open, and one turn at most.
+  Turns go from the lowest bid to the highest, and the earlier of two equal bids goes first.
+- **Turns.** A turn ends exactly when its climber reaches the top, makes the last move of their bid,
+  drops or leaves, or the timer finds that its 4 minutes are up. The bidding ends exactly when
+  everyone who's left has bid, or the timer finds that its 5 minutes are up. That the bid or move
+  which ends one is counted first is only tested.
+- **No stalling.** A game only waits for someone who's in the room and has something to do. Nothing
+  moves a deadline, and a game has at most 21 biddings and turns. That the server runs each room's
+  timer every second is only tested.
+- **Points.** A wall's points are exactly as above, so a player who's still in the round earns some
+  just when they keep their bid, and a bolder bid never earns less for the same climb. A score is the
+  sum of what the player has earned on this game's walls since they joined. The winners are just
+  those with the highest score, if it's above 0. How all of that is announced is only tested.
+- **Pictures.** The answer to `look` has every hold and all the chalk. It marks just the flaws that
+  you've felt if it's your turn, and none otherwise. A rehearsal marks none. When a wall is finished,
+  the room writes each player and watcher a picture with every flaw that it was set with, no other,
+  and all of its chalk. The limbs, the labels and the key are only tested.
+- **Secrets.** A wall's briefing, a look, a rehearsal, the report of your move, and the reason that
+  the wall refuses one, are the same whatever the others have bid, rehearsed or climbed to leave
+  that chalk, and whatever flaws you haven't felt. Unless it ends the bidding or a turn, all that
+  the others hear of what you do in a game is that you've bid.
 
 **Checked on every wall:** a route for each of the six climbers is found and replayed under the rule
 for moves. It's proved that no wall is dealt without them. That the search soon finds such a wall,
 and that its routes are the shortest, is only tested.
 
-**Only tested:** that bids, moves and unfelt flaws stay secret; that a finished wall shows all of its
-flaws and chalk; the number of points and their totals; the order of equal bids; the time limits;
-joining and leaving; the commands; and all that's drawn or said.
+**Only tested**
+- That the rest of what's said keeps the secrets too, such as the words of a refusal, what's
+  announced when a turn ends, and the results. src/twins.tests plays drawn pairs of games that differ
+  in a bid, a climb or the flaws, and compares all that each rival and watcher is told.
+- What's announced of the bids, the clock, the results and the scores. src/referee.tests checks that
+  against a plain model, in drawn games where six seats are taken, left and taken again.
+- That each player's text reaches just their own connection; who gets which climber; joining; the
+  commands; and the limits on connections.
+
+Nothing checks whether the time that a reply takes gives a secret away.
