@@ -90,7 +90,8 @@ and that its routes are the shortest, is only tested.
   in a bid, a climb or the flaws, and compares all that each rival and watcher is told.
 - What's announced of the bids, the clock, the results and the scores. src/referee.tests checks that
   against a plain model, in drawn games where six seats are taken, left and taken again.
-- That each player's text reaches just their own connection; who gets which climber; joining; the
-  commands; and the limits on connections.
+- That a command is answered with the right one of the proved texts, on just that player's
+  connection; who gets which climber; taking and leaving a seat; reading commands; and the limits
+  on connections.
 
 Nothing checks whether the time that a reply takes gives a secret away.
