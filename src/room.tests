@@ -163,6 +163,18 @@ test "someone who takes a leaver's name gets none of their points, and plays the
   expect room.told("ann").contains("You are the gibbon")
 }
 
+test "the results give no points to someone who kept their bid and then left" {
+  var room = playing(["ann", "bob"])
+  shortest = room.shortest("ann").size
+  room.enter("ann", "bid {shortest}")
+  room.enter("bob", "bid 20")
+  room.top_out("ann")
+  room.leave("ann", Clock.monotonic())
+  if each(true, false) { room.join("ann") }
+  expect room.ask("bob", "drop").lines().first_where(line => line.starts_with("ann kept"))
+    == "ann kept a bid of {shortest} (shortest {shortest}), but left: 0 points."
+}
+
 test "a rehearsal is private, leaves no chalk, and gives no flaw away" {
   var room = playing(["ann", "bob"])
   _ = room.ask("ann", "try lh d4")
