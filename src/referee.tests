@@ -10,7 +10,7 @@ import ./wall { Wall }
 
 // The rules as README.md and NOTES.md give them. It shares only the rule for a move with the code,
 // and that's proved. `number` is the wall's, or 0 between games, and `bids` are in order of
-// arrival.
+// arrival. `tally` has the points that the room has announced for each player.
 data Referee {
   deals: List<Deal>,
   scores: Map<Name, Int> = Map(),
@@ -24,6 +24,7 @@ data Referee {
   deadline: MonotonicTime,
   has_warned: Bool = false,
   said: List<Text> = [],
+  tally: Map<Name, Int> = Map(),
 }
 
 data Attempt { name: Name, bid: Int, climb: Climb }
@@ -101,6 +102,7 @@ fn Referee.end_wall(edit self, now: MonotonicTime) {
 
 fn Referee.leave(edit self, name: Name, now: MonotonicTime) {
   @scores.retain((each, _) => each != name)
+  @tally.retain((each, _) => each != name)
   if @number == 0 { return }
   @dealt.retain((each, _) => each != name)
   @earned.retain((each, _) => each != name)
@@ -141,14 +143,33 @@ const announcements: List<Text> = [
   "seconds left.", "Time's up.",
 ]
 
+// Keeps score as a listener would, from the text alone. The scores have to account for every point
+// that's announced, and for no other.
+fn Referee.add_up(edit self, heard: [Str]) {
+  for line in heard {
+    if line.contains(" a bid of ") {
+      words = line.words().list()
+      points = words[words.size - 2].to_int() else panic("no points")
+      if points != 0 { @tally.get_or_insert(Name(words[0]), 0) += points }
+    } else if line.strip_prefix("Scores: ") is some(scores) {
+      shown = scores.trim_suffix(".").split(',').map(score => "{score.trim()}")
+      expect shown.filter(score => not score.ends_with(" 0")).sorted()
+        == @tally.map((name, points) => "{name} {points}").sorted()
+    } else if line.starts_with("Game over.") {
+      @tally = Map()
+    }
+  }
+}
+
 // Everyone in the room has been told just what the referee said, and nobody else anything.
 fn Referee.check(edit self, edit room: Room) {
   notices = room.take_notices()
   expect notices.all(notice => @scores.has(notice.to))
-  for name, _ in @scores {
+  for i, name in @scores.keys() {
     told = notices.filter(notice => notice.to == name).map(notice => notice.text).join("\n")
     heard = told.lines().filter(line => announcements.any(words => line.contains(words)))
     expect heard.join("\n") == @said.join("\n")
+    if i == 0 { @add_up(heard) }
   }
 
   @said = []
