@@ -34,7 +34,8 @@ None.
 - Climbers are dealt afresh for each wall, and no two players get the same one.
 - Someone who joins during a game watches, and is dealt in on the next wall with no points.
 - Someone who leaves loses their bid and their points, even if they come back under the same name.
-  If only one player is left when a wall is finished, the game ends.
+  The results show a bid that they kept as worth 0. If only one player is left when a wall is
+  finished, the game ends.
 - Equal scores share the win. If nobody scored, nobody wins.
 - Names are 1 to 16 of a-z, 0-9, - and _. Case doesn't matter, in names or in commands.
 - A mistyped line gets a hint. A connection is closed for a line of over 256 bytes, for 5 minutes

@@ -19,7 +19,7 @@ data Referee {
   dealt: Map<Name, Climber> = Map(),
   bids: List<(Name, Int)> = [],
   turn: Attempt? = none,
-  results: List<Text> = [],
+  finished: List<Attempt> = [],
   earned: Map<Name, Int> = Map(),
   deadline: MonotonicTime,
   has_warned: Bool = false,
@@ -40,7 +40,7 @@ fn Referee.deal_wall(edit self, now: MonotonicTime) {
   @face = deal.problem.wall
   @dealt = Map()
   for i, name in @scores.keys() { @dealt[name] = deal.climbers[i] }
-  @results = []
+  @finished = []
   @earned = Map()
   @said.push("=== Wall {@number} of 3 ===")
   @allow(5m, now)
@@ -63,18 +63,25 @@ fn Referee.end_stage(edit self, now: MonotonicTime) {
 }
 
 fn Referee.score(edit self, turn: Attempt) {
-  shortest = @deals[@number - 1].problem.route(turn.climb.climber).moves.size
-  var points = 0, outcome = "missed"
   if turn.climb.is_at_top() {
-    points = max(10 + shortest - turn.bid, 1) + if @results.is_empty() { 3 } else { 0 }
-    outcome = "kept"
+    bonus = if @finished.is_empty() { 3 } else { 0 }
+    @earned[turn.name] = max(10 + @shortest(turn) - turn.bid, 1) + bonus
   }
 
-  worth = if points == 1 { "1 point" } else { "{points} points" }
-  @results.push("{turn.name} {outcome} a bid of {turn.bid} (shortest {shortest}): {worth}.")
-  @earned[turn.name] = points
+  @finished.push(turn)
   @face = turn.climb.chalked_wall()
   @said.push("{turn.name} is off the wall.")
+}
+
+fn Referee.shortest(self, turn: Attempt) -> Int {
+  @deals[@number - 1].problem.route(turn.climb.climber).moves.size
+}
+
+fn Referee.result_line(self, turn: Attempt) -> Text {
+  bid = "a bid of {turn.bid} (shortest {@shortest(turn)})"
+  if not turn.climb.is_at_top() { return "{turn.name} missed {bid}: 0 points." }
+  points = @earned.get(turn.name) else return "{turn.name} kept {bid}, but left: 0 points."
+  "{turn.name} kept {bid}: {points} {if points == 1 { "point" } else { "points" }}."
 }
 
 fn Referee.end_wall(edit self, now: MonotonicTime) {
@@ -83,7 +90,7 @@ fn Referee.end_wall(edit self, now: MonotonicTime) {
   }
 
   ranked = @scores.entry_list().sorted_by(entry => -entry.value)
-  @said += @results
+  @said += @finished.map(turn => @result_line(turn))
   @said.push("Scores: {ranked.map(entry => "{entry.key} {entry.value}").join(", ")}.")
   if @number < 3 and ranked.size >= 2 { return @deal_wall(now) }
 

@@ -101,15 +101,19 @@ pub fn results(round: Round, player: Name) -> Text {
     lines.push("Your shortest route: {view.list_moves(round.problem.route(own).moves)}")
   }
 
-  for turn in round.finished {
-    outcome = if turn.climb.is_at_top() { "kept" } else { "missed" }
-    points = round.points(turn).with_noun("point", "points")
-    par = round.par(turn.bid.climber)
-    lines.push("{turn.bid.player} {outcome} a bid of {turn.bid.moves} (shortest {par}): {points}.")
-  }
+  for turn in round.finished { lines.push(result_line(round, turn)) }
 
   proof view.text_may_follow(lines, round.wall)
   results_heading + lines.join("\n")
+}
+
+fn result_line(round: Round, turn: Turn) -> Text {
+  (player, is_kept) = (turn.bid.player, turn.climb.is_at_top())
+  outcome = if is_kept { "kept" } else { "missed" }
+  par = round.par(turn.bid.climber)
+  forfeit = if is_kept and round.entrant(player) is none { ", but left" } else { "" }
+  points = round.points_of(player).with_noun("point", "points")
+  "{player} {outcome} a bid of {turn.bid.moves} (shortest {par}){forfeit}: {points}."
 }
 
 // Whether the text opens with a picture of every flaw that the wall was set with, and its chalk.

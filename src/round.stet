@@ -252,7 +252,7 @@ pub fn Round.withdraw(edit self, player: Name) {
 
 pub fn Round.par(self, climber: Climber) -> Size { @problem.route(climber).moves.size }
 
-pub fn Round.points(self, done: Turn) -> Int {
+fn Round.points(self, done: Turn) -> Int {
   claim (result > 0) == (done.climb.is_at_top() and done.climb.moves.size <= done.bid.moves)
   claim every place in 0..@finished.size {
     if identical(done, @finished[place]) { result == @worth(place) }
