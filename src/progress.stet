@@ -51,13 +51,32 @@ spec fn Room.carries_on_from(self, earlier: Room) -> Bool {
     and @stages_left() <= earlier.stages_left()
 }
 
-// The bidding or the turn has ended, and whatever comes next has its full time. A game only ends
-// before its last wall if a player would be left alone.
+// The bidding or the turn has ended, and a fresh turn or the next wall's bidding has its full time.
+// A game only ends before its last wall if a player would be left alone.
 spec fn Room.has_moved_on_from(self, earlier: Room, now: MonotonicTime) -> Bool {
   before = earlier.game else return false
   @stages_left() < earlier.stages_left() and match @game {
-    some(game) => not game.is_at_stage_of(before) and game.has_full_time(now)
+    some(game) => not game.is_at_stage_of(before)
+      and game.has_full_time(now)
+      and match game.round.stage {
+        :bidding => game.upcoming.size == before.upcoming.size - 1
+        :climbing(turn) =>
+          game.upcoming.size == before.upcoming.size and turn.climb.moves.is_empty()
+        :over => false
+      }
     none => before.upcoming.is_empty() or @players.size < 2
+  }
+}
+
+// The bids that are in line on the earlier game's wall, led by any that has been called since. A
+// bid that's lost, or whose turn is skipped, is missing from these.
+spec fn Room.line_since(self, before: Game) -> [Bid] {
+  game = @game else return []
+  if game.upcoming.size != before.upcoming.size { return [] }
+  if game.round.stage is :climbing(turn) and not game.is_at_stage_of(before) {
+    [turn.bid] + game.round.waiting
+  } else {
+    game.round.waiting
   }
 }
 
@@ -98,26 +117,24 @@ spec fn Room.follows_action(
   now: MonotonicTime,
 ) -> Bool {
   before = earlier.game else return false
+  if not shows_any_bid(@line_since(before), before.round, name, action) { return false }
   if action_ends_stage(before.round, name, action) { return @has_moved_on_from(earlier, now) }
   game = @game else return false
   @carries_on_from(earlier)
     and identical(game.round.finished, before.round.finished)
-    and shows_any_bid(game.round, before.round, name, action)
     and shows_any_move(game.round, before.round, name, action)
 }
 
 // A player's first bid joins the line, and nothing else changes it.
-spec fn shows_any_bid(round: Round, before: Round, name: Name, action: Action) -> Bool {
+spec fn shows_any_bid(line: [Bid], before: Round, name: Name, action: Action) -> Bool {
   may_bid =
     before.stage is :bidding and before.climber_of(name) is not none and not before.has_bid(name)
   if may_bid and action is :bid(moves) {
-    any place, placed in round.waiting {
-      placed.player == name
-        and placed.moves == moves
-        and round.waiting.without(place) == before.waiting
+    any place, placed in line {
+      placed.player == name and placed.moves == moves and line.without(place) == before.waiting
     }
   } else {
-    round.waiting == before.waiting
+    line == before.waiting
   }
 }
 

@@ -7,6 +7,7 @@ import ./report
 import ./round { Entrant, Refusal, Round }
 import ./setter { Deal }
 import ./stance { MoveRefusal }
+import ./turn { Bid }
 import ./view
 
 pub const min_players = 2
@@ -120,6 +121,11 @@ pub fn Room.leave(edit self, name: Name, now: MonotonicTime) {
     } else {
       @carries_on_from(old self)
     }
+  }
+
+  // Nobody else loses their place in line.
+  claim if (old self).is_settled() and old @game is some(before) {
+    @line_since(before) == before.round.waiting.filter(bid => bid.player != name)
   }
 
   @players.retain(player => player.name != name)
@@ -263,6 +269,10 @@ pub fn Room.tick(edit self, now: MonotonicTime) {
     }
   }
 
+  claim if (old self).is_settled() and old @game is some(before) {
+    @line_since(before) == before.round.waiting
+  }
+
   if not @is_due(now) { return }
   if now < @current_game().timer.deadline {
     @current_game().timer.has_warned = true
@@ -276,6 +286,7 @@ pub fn Room.tick(edit self, now: MonotonicTime) {
 fn Room.advance_if_done(edit self, now: MonotonicTime) {
   claim if (old self).is_consistent() and old @game is some(before) {
     @is_settled()
+      and @line_since(before) == before.round.waiting
       and if before.round.has_nothing_to_wait_for() {
         @has_moved_on_from(old self, now)
       } else {
@@ -291,6 +302,10 @@ fn Room.advance_if_done(edit self, now: MonotonicTime) {
 // Ends the bidding or the turn, and begins whatever comes next.
 fn Room.advance(edit self, now: MonotonicTime) {
   claim if (old self).is_consistent() { @is_settled() and @has_moved_on_from(old self, now) }
+  claim if (old self).is_consistent() and old @game is some(before) {
+    @line_since(before) == before.round.waiting
+  }
+
   claim @names() == (old self).names()
 
   if @game is some(game) {
