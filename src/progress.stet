@@ -80,6 +80,19 @@ spec fn Room.line_since(self, before: Game) -> [Bid] {
   }
 }
 
+// If the earlier game was in a turn, that's now the last on its wall's record, with these moves
+// added. A game that's over has no record left.
+spec fn Room.has_recorded_turn(self, before: Game, added: [Move]) -> Bool {
+  :climbing(turn) = before.round.stage else return true
+  game = @game else return true
+  is_same_wall = game.upcoming.size == before.upcoming.size
+  round = (if is_same_wall { some(game.round) } else { @played.last() }) else return false
+  done = round.finished.last() else return false
+  identical(round.finished, before.round.finished + [done])
+    and done.bid == turn.bid
+    and done.climb.moves == turn.climb.moves + added
+}
+
 spec fn Game.has_full_time(self, now: MonotonicTime) -> Bool {
   @timer.deadline == now + if @round.stage is :bidding { 5m } else { 4m }
 }
@@ -118,7 +131,11 @@ spec fn Room.follows_action(
 ) -> Bool {
   before = earlier.game else return false
   if not shows_any_bid(@line_since(before), before.round, name, action) { return false }
-  if action_ends_stage(before.round, name, action) { return @has_moved_on_from(earlier, now) }
+  if action_ends_stage(before.round, name, action) {
+    return @has_moved_on_from(earlier, now)
+      and @has_recorded_turn(before, if action is :move(move) { [move] } else { [] })
+  }
+
   game = @game else return false
   @carries_on_from(earlier)
     and identical(game.round.finished, before.round.finished)

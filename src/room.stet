@@ -6,7 +6,7 @@ import ./plan { PlanTooLong }
 import ./report
 import ./round { Entrant, Refusal, Round }
 import ./setter { Deal }
-import ./stance { MoveRefusal }
+import ./stance { Move, MoveRefusal }
 import ./turn { Bid }
 import ./view
 
@@ -117,7 +117,7 @@ pub fn Room.leave(edit self, name: Name, now: MonotonicTime) {
   claim every player in @players { player.name != name }
   claim if (old self).is_settled() and old @game is some(before) {
     if leaving_ends_stage(before.round, name) {
-      @has_moved_on_from(old self, now)
+      @has_moved_on_from(old self, now) and @has_recorded_turn(before, [])
     } else {
       @carries_on_from(old self)
     }
@@ -263,7 +263,7 @@ pub fn Room.is_due(self, now: MonotonicTime) -> Bool {
 pub fn Room.tick(edit self, now: MonotonicTime) {
   claim if (old self).is_settled() and old @game is some(before) {
     if now >= before.timer.deadline {
-      @has_moved_on_from(old self, now)
+      @has_moved_on_from(old self, now) and @has_recorded_turn(before, [])
     } else {
       @carries_on_from(old self)
     }
@@ -288,7 +288,7 @@ fn Room.advance_if_done(edit self, now: MonotonicTime) {
     @is_settled()
       and @line_since(before) == before.round.waiting
       and if before.round.has_nothing_to_wait_for() {
-        @has_moved_on_from(old self, now)
+        @has_moved_on_from(old self, now) and @has_recorded_turn(before, [])
       } else {
         identical(self, old self)
       }
@@ -303,7 +303,7 @@ fn Room.advance_if_done(edit self, now: MonotonicTime) {
 fn Room.advance(edit self, now: MonotonicTime) {
   claim if (old self).is_consistent() { @is_settled() and @has_moved_on_from(old self, now) }
   claim if (old self).is_consistent() and old @game is some(before) {
-    @line_since(before) == before.round.waiting
+    @line_since(before) == before.round.waiting and @has_recorded_turn(before, [])
   }
 
   claim @names() == (old self).names()
@@ -333,6 +333,7 @@ fn Room.finish_round(edit self, now: MonotonicTime) {
     some(game) => game.round.stage is :bidding
       and game.upcoming.size == before.upcoming.size - 1
       and game.has_full_time(now)
+      and identical(@played, old @played + [before.round])
     none => before.upcoming.is_empty() or @players.size < 2
   }
 
