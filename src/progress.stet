@@ -48,14 +48,21 @@ spec fn Room.carries_on_from(self, earlier: Room) -> Bool {
     and @game is some(game)
     and game.is_at_stage_of(before)
     and game.timer.deadline == before.timer.deadline
+    and @keeps_entrants(before)
     and @stages_left() <= earlier.stages_left()
+}
+
+spec fn Room.has_same_climbs(self, before: Game) -> Bool {
+  @game is some(game)
+    and identical(game.round.stage, before.round.stage)
+    and identical(game.round.finished, before.round.finished)
 }
 
 // The bidding or the turn has ended, and a fresh turn or the next wall's bidding has its full time.
 // A game only ends before its last wall if a player would be left alone.
 spec fn Room.has_moved_on_from(self, earlier: Room, now: MonotonicTime) -> Bool {
   before = earlier.game else return false
-  @stages_left() < earlier.stages_left() and match @game {
+  @stages_left() < earlier.stages_left() and @keeps_entrants(before) and match @game {
     some(game) => not game.is_at_stage_of(before)
       and game.has_full_time(now)
       and match game.round.stage {
@@ -80,13 +87,27 @@ spec fn Room.line_since(self, before: Game) -> [Bid] {
   }
 }
 
-// If the earlier game was in a turn, that's now the last on its wall's record, with these moves
-// added. A game that's over has no record left.
+// The earlier game's round, as it is now. A game that's over has no record left.
+spec fn Room.round_since(self, before: Game) -> Round? {
+  game = @game else return none
+  if game.upcoming.size == before.upcoming.size { some(game.round) } else { @played.last() }
+}
+
+// Whoever was dealt in and hasn't left is still in that round, and so gets what they earn there.
+spec fn Room.keeps_entrants(self, before: Game) -> Bool {
+  round = @round_since(before) else return @game is none
+  every entrant in before.round.entrants {
+    if @names().has(entrant.player) {
+      any kept in round.entrants { kept.player == entrant.player }
+    }
+  }
+}
+
+// If the earlier game was in a turn, that's now the last on its round's record, with these moves
+// added.
 spec fn Room.has_recorded_turn(self, before: Game, added: [Move]) -> Bool {
   :climbing(turn) = before.round.stage else return true
-  game = @game else return true
-  is_same_wall = game.upcoming.size == before.upcoming.size
-  round = (if is_same_wall { some(game.round) } else { @played.last() }) else return false
+  round = @round_since(before) else return @game is none
   done = round.finished.last() else return false
   identical(round.finished, before.round.finished + [done])
     and done.bid == turn.bid

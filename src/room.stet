@@ -119,7 +119,7 @@ pub fn Room.leave(edit self, name: Name, now: MonotonicTime) {
     if leaving_ends_stage(before.round, name) {
       @has_moved_on_from(old self, now) and @has_recorded_turn(before, [])
     } else {
-      @carries_on_from(old self)
+      @carries_on_from(old self) and @has_same_climbs(before)
     }
   }
 
@@ -265,7 +265,7 @@ pub fn Room.tick(edit self, now: MonotonicTime) {
     if now >= before.timer.deadline {
       @has_moved_on_from(old self, now) and @has_recorded_turn(before, [])
     } else {
-      @carries_on_from(old self)
+      @carries_on_from(old self) and @has_same_climbs(before)
     }
   }
 
