@@ -39,4 +39,5 @@ None.
 - Equal scores share the win. If nobody scored, nobody wins.
 - Names are 1 to 16 of a-z, 0-9, - and _. Case doesn't matter, in names or in commands.
 - A mistyped line gets a hint. A connection is closed for a line of over 256 bytes, for 5 minutes
-  of silence without a seat or an hour with one, or for falling 64 KB behind in reading.
+  of silence without a seat or an hour with one, for falling 64 KB behind in reading, or for
+  reading nothing for a minute once its buffers are full.

@@ -254,6 +254,50 @@ test "a typo is forgiven, but an endless line or a browser is turned away" with 
   })
 }
 
+test "a line may have 256 bytes, and no more" with scenarios {
+  with_server(() => {
+    _ = join("ann")
+    expect send("ann", "help".pad_end(256)).contains("A kept bid scores 10")
+    expect send("ann", "help".pad_end(257)) == "That line is too long. Bye.\n"
+  })
+}
+
+const too_quiet = "You've been quiet for too long. Bye.\n"
+
+test "someone without a seat is sent away after 5 minutes of silence" with scenarios {
+  with_server(() => {
+    _ = send("ann", "help")
+    wait(4m + 55s)
+    expect receive("ann") == ""
+    wait(5s)
+    expect receive("ann") == too_quiet
+  })
+}
+
+test "a seat is freed after an hour of silence, whatever its player was sent" with scenarios {
+  with_server(() => {
+    _ = join("ann")
+    _ = write_bytes("ann", each("", "half a li"), 1s)
+    wait(30m)
+    _ = join("bob")
+    wait(29m + 50s)
+    expect receive("ann") == "bob joins.\n"
+    wait(10s)
+    expect receive("ann") == too_quiet and receive("bob") == "ann leaves.\n"
+  })
+}
+
+test "a player whose connection is full loses their seat after a minute" with scenarios {
+  with_server(() => {
+    for name in ["ann", "bob"] { _ = join(name) }
+    _ = write_bytes("ann", "help\n".repeat(300), 0s)
+    wait(55s)
+    expect receive("bob") == ""
+    wait(10s)
+    expect receive("bob") == "ann leaves.\n"
+  })
+}
+
 test "a shutdown tells the players, and doesn't wait for them" with scenarios {
   with_server(() => {
     _ = join("ann")
