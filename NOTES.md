@@ -1,7 +1,16 @@
 # Notes
 
 ## Open questions
-None.
+- **Must one route suit every climber?** SPEC.md says "a route that each dealt climber can
+  complete". Today each climber has a route of their own, and on about three walls in four no single
+  list of moves works for all who are dealt. Asking for one would throw most walls away.
+- **May anyone take a seat, and more than one?** Today they may, in any room whose name they know.
+  So a player can find the flaws with a second connection. And a stranger who never bids makes each
+  bidding last its full 5 minutes, and keeps their seat by sending a line an hour. The alternatives
+  are a password for a room, or unseating someone who sits a wall out.
+- **Will many players share an address, as behind a proxy?** Each `start` takes about 30 ms of
+  work, and nothing limits how many wait. Addresses take turns, so a flood of them only delays its
+  own, but 3,000 delayed that address's next game by 26 seconds. The alternative is a quota.
 
 ## Rules that must always hold
 1. My climber can get to the top of every wall that I'm given, whoever climbed before me.
@@ -32,7 +41,8 @@ None.
 - When a wall is finished, players and watchers see its flaws, all of its chalk and who kept their
   bid. Each player also sees their own shortest route.
 - Climbers are dealt afresh for each wall, and no two players get the same one.
-- Someone who joins during a game watches, and is dealt in on the next wall with no points.
+- Someone who joins during a game watches, and is dealt in on the next wall with no points. If they
+  join on the last wall, they wait for the next game.
 - Someone who leaves loses their bid and their points, even if they come back under the same name.
   The results show a bid that they kept as worth 0. If only one player is left when a wall is
   finished, the game ends.

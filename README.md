@@ -47,10 +47,12 @@ greasy or loose hold bears half, and chalk dries a greasy one for everyone who f
 wall is finished, everyone sees all of its flaws, even the grease under the chalk, as in `*H~`.
 
 A kept bid scores 10, less 1 for each move that it's over your climber's shortest route, and at
-least 1. The first on the wall gets 3 more for keeping theirs. The most points after three walls win.
+least 1. If chalk opens a shorter route, each move under earns 1 more. The first on the wall gets 3
+more for keeping theirs. The most points after three walls win.
 
 ## What's proved, checked and tested
 The proofs are about one room, and about calls that return. Nothing proves that the code can't panic.
+That a game's very last turn is recorded and scored is only tested.
 
 **Proved**
 - **Moves.** A move is accepted exactly when it's that player's turn and the rule above allows it,
@@ -58,16 +60,16 @@ The proofs are about one room, and about calls that return. Nothing proves that 
   strength give, or half of that if it's loose, or greasy with no chalk.
 - **Chalk.** After each turn, it's exactly where hands have been in the turns so far. It never
   spoils a route, so a wall that could be climbed still can be.
-- **Bids.** A player who's dealt in gets one bid while the bidding is open, and one turn at most.
-  Turns go from the lowest bid to the highest, and the earlier of two equal bids goes first.
+- **Bids.** A player who's dealt in gets one bid while the bidding is open, and then one turn unless
+  they leave. Turns go from the lowest bid to the highest, and the earlier of two equal bids goes first.
 - **Turns.** A turn ends exactly when its climber reaches the top, makes the last move of their bid,
   drops or leaves, or the timer finds that its 4 minutes are up. The bidding ends exactly when
-  everyone who's left has bid, or the timer finds that its 5 minutes are up. That the bid or move
-  which ends one is counted first is only tested.
+  everyone who's left has bid, or the timer finds that its 5 minutes are up. The bid or move that
+  ends one is counted.
 - **No stalling.** A game only waits for someone who's in the room and has something to do. Nothing
   moves a deadline, and a game has at most 21 biddings and turns. That the server runs each room's
   timer every second is only tested.
-- **Points.** A wall's points are exactly as above, so a player who's still in the round earns some
+- **Points.** A wall's points are exactly as above, so a player who hasn't left earns some
   just when they keep their bid, and a bolder bid never earns less for the same climb. A score is the
   sum of what the player has earned on this game's walls since they joined. The winners are just
   those with the highest score, if it's above 0. How all of that is announced is only tested.
@@ -89,7 +91,8 @@ and that its routes are the shortest, is only tested.
   announced when a turn ends, and the results. src/twins.tests plays drawn pairs of games that differ
   in a bid, a climb or the flaws, and compares all that each rival and watcher is told.
 - What's announced of the bids, the clock, the results and the scores. src/referee.tests checks that
-  against a plain model, in drawn games where six seats are taken, left and taken again.
+  against a plain model, in drawn games where six seats are taken, left and taken again, and that
+  the scores add up to the points that are announced.
 - That a command is answered with the right one of the proved texts, on just that player's
   connection; who gets which climber; taking and leaving a seat; reading commands; and the limits
   on connections.
