@@ -1,16 +1,7 @@
 # Notes
 
 ## Open questions
-- **Must one route suit every climber?** SPEC.md says "a route that each dealt climber can
-  complete". Today each climber has a route of their own, and on about three walls in four no single
-  list of moves works for all who are dealt. Asking for one would throw most walls away.
-- **May anyone take a seat, and more than one?** Today they may, in any room whose name they know.
-  So a player can find the flaws with a second connection. And a stranger who never bids makes each
-  bidding last its full 5 minutes, and keeps their seat by sending a line an hour. The alternatives
-  are a password for a room, or unseating someone who sits a wall out.
-- **Will many players share an address, as behind a proxy?** Each `start` takes about 30 ms of
-  work, and nothing limits how many wait. Addresses take turns, so a flood of them only delays its
-  own, but 3,000 delayed that address's next game by 26 seconds. The alternative is a quota.
+None.
 
 ## Rules that must always hold
 1. My climber can get to the top of every wall that I'm given, whoever climbed before me.
@@ -25,8 +16,13 @@
 9. Until then, I'm shown only the flaws that I've felt myself.
 10. My score is the sum of my points on this game's walls since I joined.
 11. My turn ends only at the top, at the end of my bid, when I drop or leave, or by the clock.
+12. A bot knows only what I would in its seat. Its bid and each of its moves are the same whatever
+    flaws it hasn't felt, and whatever anyone else has bid or rehearsed.
+13. A bot plays by my rules for moves, chalk, secrets, order and points.
+14. A bot never keeps me from a seat or holds up my game, and none outlasts the people in its room.
 
 ## Other rules
+- Each climber may have a route of their own. No one list of moves has to suit them all.
 - A bid is final, and from 1 to 99. Of two equal bids, the earlier climbs first.
 - Someone who doesn't bid in time sits that wall out. Everyone is warned 30 seconds before the
   bidding or a turn ends, and either may run up to a second over.
@@ -51,3 +47,19 @@
 - A mistyped line gets a hint. A connection is closed for a line of over 256 bytes, for 5 minutes
   of silence without a seat or an hour with one, for falling 64 KB behind in reading, or for
   reading nothing for a minute once its buffers are full.
+
+## Other rules for bots
+- A bot takes the next seat, under the first of bot1, bot2 and so on that's free in the room. It
+  stays from one game to the next, and `unbot` only works between games.
+- A person who joins a full room takes the seat of the bot that was added last, whatever its number,
+  unless their name is taken. The bot leaves first, as a person would. So if that ends a wall, the
+  next is dealt before the person sits down, and they watch it.
+- When a room's last person goes, its bots and its game go too. A watcher counts as a person.
+- A bot bids its climber's shortest route as the wall looks, plus 0 if it's bold, 2 if steady and 4
+  if wary. Bots bid in seat order, once every person who was dealt in has bid or left, or the time
+  is up. So a person wins a tie with a bot, and a bot never sits out a wall that it was dealt.
+- Each of a bot's moves is on a shortest way to the top, given the flaws that it has felt on this
+  turn. It never drops, and the same seed and commands give the same game.
+- A bot's turn ends 1 to 3 seconds after it begins, with no warning and no "Time's up." It makes all
+  of its moves then, so one that loses its seat on the wall chalks only the starting handholds.
+- Someone who's alone is pointed to `bot`, on joining and when `start` is refused.
