@@ -1,26 +1,7 @@
 import random
-import ./samples { ladder, put }
+import ./samples { allowed_moves, ladder, plain_distance, put }
 import ./wall { Hold, Shape }
-
-// The fewest moves to the top, by trying every move from every stance.
-fn plain_distance(face: Wall, climber: Climber) -> Int? {
-  var seen = Set.of([start]), frontier: List<Stance> = [start], distance = 0
-  while not frontier.is_empty() {
-    if frontier.any(held => held.is_at_top()) { return distance }
-    reached = frontier.flat_map(held => {
-      Limb.all.flat_map(limb => held.moves(face, climber, limb)).map(move => held.after(move))
-    })
-
-    frontier = []
-    for held in reached {
-      if seen.add(held) { frontier.push(held) }
-    }
-
-    distance += 1
-  }
-
-  none
-}
+import ./setter
 
 test "the search agrees with a plain one, on walls with and without a route" {
   var rng = random.new(1), climbable = 0
@@ -36,12 +17,27 @@ test "the search agrees with a plain one, on walls with and without a route" {
     }
 
     climber = Climber.all[rng.below(6)]
-    expected = plain_distance(face, climber)
+    expected = plain_distance(face, climber, start)
     expect shortest(face, climber).map(route => route.moves.size) == expected
     if expected is not none { climbable += 1 }
   }
 
   expect 10 <= climbable <= 50
+}
+
+test "the search agrees with a plain one from partway up a wall" (seed: u64) {
+  var rng = random.new(seed)
+  face = setter.set_problem(edit rng).wall
+  var climb = Climb(face, Climber.all[rng.below(6)])
+  for _ in 0..rng.below(40) {
+    move = rng.choice(allowed_moves(climb)) else panic("a move can always be taken back")
+    if not climb.stance().after(move).is_at_top() { climb.make(move) }
+  }
+
+  way = search(face, climb.climber, climb.stance()) else panic("no way")
+  expect way.size == plain_distance(face, climb.climber, climb.stance())
+  for move in way { climb.make(move) }
+  expect climb.is_at_top()
 }
 
 test "a gap stops a short climber, and not a tall one" {

@@ -2,7 +2,7 @@
 import random { Rng }
 import ./climb { Climb }
 import ./climber { Climber }
-import ./stance { Limb, Move }
+import ./stance { Limb, Move, Stance }
 import ./wall { Flaw, Hold, Shape, Spot, Wall }
 
 pub fn at(name: Str) -> Spot { Spot.from_name(name) else panic("no such spot") }
@@ -53,6 +53,26 @@ pub fn climbed(face: Wall, climber: Climber, route: [Move]) -> Climb {
 
 pub fn allowed_moves(climb: Climb) -> List<Move> {
   Limb.all.flat_map(limb => climb.stance().moves(climb.wall, climb.climber, limb))
+}
+
+// The fewest moves to the top, by trying every move from every stance.
+pub fn plain_distance(face: Wall, climber: Climber, from: Stance) -> Int? {
+  var seen = Set.of([from]), frontier: List<Stance> = [from], distance = 0
+  while not frontier.is_empty() {
+    if frontier.any(held => held.is_at_top()) { return distance }
+    reached = frontier.flat_map(held => {
+      Limb.all.flat_map(limb => held.moves(face, climber, limb)).map(move => held.after(move))
+    })
+
+    frontier = []
+    for held in reached {
+      if seen.add(held) { frontier.push(held) }
+    }
+
+    distance += 1
+  }
+
+  none
 }
 
 // A move to one of the wall's holds, which may well be refused. Low holds are the likeliest.

@@ -117,7 +117,7 @@ pub fn Stance.support_without(self, wall: Wall, climber: Climber, moving: Limb) 
   all - support(wall, climber, moving, @spot(moving))
 }
 
-fn can_span(climber: Climber, a: Spot, b: Spot) -> Bool {
+pub fn can_span(climber: Climber, a: Spot, b: Spot) -> Bool {
   (across, up) = ((a.column - b.column) * spacing, (a.row - b.row) * spacing)
   across * across + up * up <= Int(climber.reach) * climber.reach
 }
