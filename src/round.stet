@@ -1,4 +1,5 @@
 // One wall's contest: the secret bids, and then each bidder's turn, boldest first.
+import ./bot { Style }
 import ./climb { is_legal }
 import ./climber { Climber }
 import ./command { MoveCount, Name }
@@ -8,7 +9,8 @@ import ./stance { Move, start }
 import ./turn { Bid, Turn }
 import ./wall { Spot, Wall }
 
-pub data Entrant { player: Name, climber: Climber, plan: Plan = Plan() }
+// `style` is none for a person.
+pub data Entrant { player: Name, climber: Climber, style: Style? = none, plan: Plan = Plan() }
 
 pub type Stage = bidding | climbing(Turn) | over
 
@@ -90,6 +92,14 @@ pub fn Round.entrant(self, player: Name) -> read Entrant? {
 
 pub fn Round.climber_of(self, player: Name) -> Climber? { @entrant(player)?.climber }
 
+pub fn Round.is_bot(self, player: Name) -> Bool {
+  @entrants.any(entrant => entrant.player == player and entrant.style is not none)
+}
+
+pub fn Round.is_bots_turn(self) -> Bool {
+  @stage is :climbing(current) and @is_bot(current.bid.player)
+}
+
 pub fn Round.turn_of(self, player: Name) -> read Turn? {
   if @stage is :climbing(current) and current.bid.player == player { current } else { none }
 }
@@ -119,6 +129,7 @@ spec fn Round.differs_only_in_plans(self, earlier: Round) -> Bool {
     and every i, entrant in @entrants {
       entrant.player == earlier.entrants[i].player
         and entrant.climber == earlier.entrants[i].climber
+        and entrant.style == earlier.entrants[i].style
     }
 }
 
@@ -161,12 +172,27 @@ pub fn Round.bid(edit self, player: Name, moves: MoveCount) fails Refusal {
   @waiting.insert(place, Bid { player, climber, moves })
 }
 
-// Whether the bidding or the turn has nothing left to wait for.
+// Makes every bot's bid, in seat order, as the bidding ends. Returns their names.
+pub fn Round.bid_for_bots(edit self) -> List<Name> {
+  var bidders = List<Name>()
+  for entrant in copy @entrants {
+    style = entrant.style else continue
+    @bid(entrant.player, bot.bid(@wall, entrant.climber, style)) catch _ {
+      panic("a bot only bids as the bidding ends")
+    }
+
+    bidders.push(entrant.player)
+  }
+
+  bidders
+}
+
+// Whether the bidding or the turn has nothing left to wait for. The bidding doesn't wait for bots.
 pub fn Round.is_stage_done(self) -> Bool {
   claim result == @has_nothing_to_wait_for()
 
   match @stage {
-    :bidding => @undecided().is_empty()
+    :bidding => @undecided().all(name => @is_bot(name))
     :climbing(current) => current.is_over() or @climber_of(current.bid.player) is none
     :over => false
   }
@@ -174,7 +200,7 @@ pub fn Round.is_stage_done(self) -> Bool {
 
 pub spec fn Round.has_nothing_to_wait_for(self) -> Bool {
   match @stage {
-    :bidding => every entrant in @entrants { @has_bid(entrant.player) }
+    :bidding => every entrant in @entrants { not @awaits(entrant.player) }
     :climbing(current) => current.climb.is_at_top()
       or current.climb.moves.size == current.bid.moves
       or every entrant in @entrants { entrant.player != current.bid.player }
@@ -182,11 +208,13 @@ pub spec fn Round.has_nothing_to_wait_for(self) -> Bool {
   }
 }
 
-// Whether everyone has bid but this player.
+// Whether every person has bid but this one.
 pub spec fn Round.awaits_only(self, player: Name) -> Bool {
   (any entrant in @entrants { entrant.player == player })
-    and every entrant in @entrants { @has_bid(entrant.player) == (entrant.player != player) }
+    and every entrant in @entrants { @awaits(entrant.player) == (entrant.player == player) }
 }
+
+spec fn Round.awaits(self, player: Name) -> Bool { not @has_bid(player) and not @is_bot(player) }
 
 pub spec fn Round.has_bid(self, player: Name) -> Bool {
   any placed in @waiting { placed.player == player }
@@ -239,6 +267,13 @@ pub fn Round.make(edit self, player: Name, move: Move) {
   }
 
   fail Refusal.not_your_turn
+}
+
+// Makes all the moves of the bot whose turn it is.
+pub fn Round.climb_for_bot(edit self) {
+  require @is_bots_turn()
+
+  if edit @stage is :climbing(current) { bot.take_turn(edit current) }
 }
 
 // A turn that has begun stays on record, since its chalk does.

@@ -67,3 +67,35 @@ test "a player who leaves loses their place in line, and leaves their chalk" {
   round.advance()
   expect round.turn_of("cat") is some(next) and next.climb.wall.chalk.has(at("c4"))
 }
+
+// Three bots with the same climber, of which the first and the last bid alike.
+fn ann_and_bots() -> Round {
+  Round(Problem.of(ladder().holds) else panic("no route"), [
+    Entrant { player: "bot3", climber: :lynx, style: :steady },
+    Entrant { player: "ann", climber: :ibex },
+    Entrant { player: "bot2", climber: :lynx, style: :bold },
+    Entrant { player: "bot1", climber: :lynx, style: :steady },
+  ])
+}
+
+test "bots bid in seat order after the people, and so lose a tie with one" {
+  var round = ann_and_bots()
+  expect not round.is_stage_done()
+  round.bid("ann", round.par(:lynx) + 2)
+  expect round.is_stage_done()
+  expect round.bid_for_bots() == ["bot3", "bot2", "bot1"]
+  expect order(round) == ["bot2", "ann", "bot3", "bot1"]
+}
+
+test "a bot climbs on its own turn, and leaves chalk and scores as a person does" {
+  var round = ann_and_bots()
+  round.bid("ann", 1)
+  _ = round.bid_for_bots()
+  round.advance()
+  expect not round.is_bots_turn()
+  round.advance()
+  round.climb_for_bot()
+  expect round.is_stage_done()
+  round.advance()
+  expect round.wall.chalk.any(spot => spot.row == 9) and round.points_of("bot2") == 10
+}
