@@ -1,6 +1,7 @@
 // The state that all connections share: the rooms, and what each player has yet to be sent.
 import shared_state { SharedState, Table, Tx, Visitor }
 import tasks
+import ./bot { Style }
 import ./command { Action, Name, Seat }
 import ./room { Room }
 import ./setter { Deal }
@@ -13,7 +14,7 @@ const output_added = tasks.Notify.new()
 // If `is_last` is set, the connection ends once the text has been sent.
 pub data Outbox { text: Text = "", is_last: Bool = false }
 
-// A room lasts only while someone is in it, so the limit on connections bounds both tables.
+// A room lasts only while a person is in it, so the limit on connections bounds both tables.
 pub type Gym { rooms: Table<Name, Room> = Table(), outboxes: Table<Seat, Outbox> = Table() }
 
 pub shared port Shared = SharedState<Gym>
@@ -43,9 +44,10 @@ fn Outbox.add_line(edit self, line: Str) {
   @text.add("\n")
 }
 
-// Moves a room's notices to its players' outboxes.
+// Moves a room's notices to its players' outboxes. A bot has none.
 fn Gym.deliver(edit self, edit tx: Tx, room_name: Name) {
   for notice in @rooms.at_to_edit(room_name).take_notices() {
+    if @rooms.at(room_name).is_bot(notice.to) { continue }
     seat = Seat { room: room_name, player: notice.to }
     @outboxes.at_to_edit(seat).add_line(notice.text)
     tx.wake_all(output_signal(seat))
@@ -55,6 +57,11 @@ fn Gym.deliver(edit self, edit tx: Tx, room_name: Name) {
 pub fn Gym.join(edit self, edit tx: Tx, seat: Seat) {
   @rooms.get_or_insert(seat.room, Room()).join(seat.player)
   @outboxes.put(seat, Outbox {})
+  @deliver(edit tx, seat.room)
+}
+
+pub fn Gym.add_bot(edit self, edit tx: Tx, seat: Seat, style: Style) {
+  @rooms.at_to_edit(seat.room).add_bot(seat.player, style)
   @deliver(edit tx, seat.room)
 }
 

@@ -7,6 +7,17 @@ test "a room and its outboxes are forgotten when its last player leaves" {
   expect gym.rooms.is_empty() and gym.outboxes.is_empty()
 }
 
+test "bots get no outbox, and go with the room's last person" {
+  var gym = Gym {}, tx = Tx.for_test()
+  seat = Seat { room: "cave", player: "ann" }
+  gym.join(edit tx, seat)
+  for style in Style.all { gym.add_bot(edit tx, seat, style) }
+  gym.start(edit tx, seat, setter.deal_walls(1, 3), Clock.monotonic())
+  expect gym.outboxes.keys() == [seat]
+  gym.leave(edit tx, seat, Clock.monotonic())
+  expect gym.rooms.is_empty() and gym.outboxes.is_empty()
+}
+
 test "an outbox that isn't read stops growing, and ends its connection" {
   var outbox = Outbox {}
   for _ in 0..200 { outbox.add_line("x".repeat(1000)) }

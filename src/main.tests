@@ -307,3 +307,105 @@ test "a shutdown tells the players, and doesn't wait for them" with scenarios {
     expect receive("ann") == "The server is shutting down.\n"
   })
 }
+
+// Returns what arrives within this time.
+fn listen(connection: Str, time: Duration) -> Text {
+  until = Clock.monotonic() + time
+  var told = ""
+  while Clock.monotonic() < until {
+    told += write_bytes(connection, "", until - Clock.monotonic()).bytes().utf8_lossy()
+  }
+
+  told
+}
+
+// Ann joins, and types these lines. Returns the answer to the last.
+fn ann_types(lines: [Str]) -> Text {
+  var told = join("ann")
+  for line in lines { told = send("ann", line) }
+  told
+}
+
+test "a bot bids after me, climbs within 3 seconds, leaves chalk and scores" with scenarios {
+  with_server(() => {
+    expect ann_types(["bot"]) == "bot1 joins, a steady bot.\n"
+    expect not (send("ann", "start") + listen("ann", 10s)).contains("has bid")
+    expect send("ann", "bid 14")
+      .starts_with("You bid 14.\nbot1 has bid.\nThe bids: bot1 9, ann 14.\n")
+    expect send("ann", "look").ends_with("bot1 is on the wall.\n")
+    expect listen("ann", 990ms) == ""
+
+    told = listen("ann", 2s)
+    expect told.starts_with("bot1 is off the wall.\n10 ")
+    expect told.ends_with("Your turn: 14 moves left.\n") and pictures(told)[0].cell("b10") == "*U"
+    expect send("ann", "drop").contains("bot1 kept a bid of 9 (shortest 7): 11 points.")
+  })
+}
+
+test "I win a tie with a bot" with scenarios {
+  with_server(() => {
+    expect ann_types(["bot", "start", "bid 9"]).contains("The bids: ann 9, bot1 9.")
+    _ = send("ann", "drop")
+    expect listen("ann", 3s).contains("bot1 kept a bid of 9 (shortest 7): 8 points.")
+  })
+}
+
+test "a bold bot is fooled by the wall's looks, and still leaves chalk" with scenarios {
+  with_server(() => {
+    _ = ann_types(["bot bold"])
+    _ = join("bob")
+    _ = send("ann", "quit")
+    _ = send("bob", "start")
+    expect send("bob", "bid 20").contains("The bids: bot1 13, bob 20.")
+    chalk = pictures(listen("bob", 3s))[0].chalk()
+    expect chalk.any(spot => spot.row >= 3) and not chalk.has(at("b10"))
+    expect send("bob", "drop").contains("bot1 missed a bid of 13 (shortest 14): 0 points.")
+  })
+}
+
+test "each style of bot has its own bid" with scenarios {
+  with_server(() => {
+    expect ann_types(["bot bold", "bot wary", "bot", "start", "bid 20"])
+      .contains("The bids: bot1 7, bot3 11, bot2 13, ann 20.")
+  })
+}
+
+test "bots bid and climb when the time is up, and I'm dealt in on the next wall" with scenarios {
+  with_server(() => {
+    _ = ann_types(["bot bold", "bot wary", "bot", "start"])
+    expect listen("ann", 5m - 1s) == "30 seconds left.\n"
+    told = listen("ann", 11s)
+    expect told.starts_with("Time's up.\nbot1 has bid.\nbot2 has bid.\nbot3 has bid.\n")
+    expect told.contains("The bids: bot1 7, bot3 11, bot2 13.")
+    expect told.count("is off the wall.") == 3 and told.count("Time's up.") == 1
+    expect told.contains("=== Wall 2 of 3 ===\nYou are the ")
+  })
+}
+
+test "a bot that's added during a game waits for the next wall" with scenarios {
+  with_server(() => {
+    expect ann_types(["bot", "start", "bot bold", "bid 14"]).contains("The bids: bot1 9, ann 14.")
+    _ = listen("ann", 3s)
+    wall_2 = send("ann", "drop").cut_text("=== Wall 2 of 3 ===").1 else ""
+    expect ["You are the", "bot1 is the", "bot2 is the"].all(who => wall_2.contains(who))
+  })
+}
+
+test "when the last person hangs up, the bots and the game go too" with scenarios {
+  with_server(() => {
+    expect ann_types(["bot", "bot", "start", "bid 20"]).ends_with("bot1 is on the wall.\n")
+    close("ann")
+    expect send("again", "join ann").contains("Welcome, ann. Here: ann.\n")
+    expect listen("again", 10s) == ""
+    expect send("again", "look") == "No game is under way. Type: start\n"
+  })
+}
+
+test "bots can win, and stay for the next game" with scenarios {
+  with_server(() => {
+    _ = ann_types(["bot wary", "start"])
+    expect listen("ann", 16m).contains("Game over. bot1 wins!")
+    _ = send("ann", "start")
+    expect send("ann", "bid 14").contains("The bids: bot1 11, ann 14.")
+  })
+}

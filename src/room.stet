@@ -1,6 +1,7 @@
 // A room of players, the game that they play, and what each of them is told.
 part progress
 
+import ./bot { Style }
 import ./command { Action, Name }
 import ./plan { PlanTooLong }
 import ./report
@@ -22,15 +23,24 @@ pub table JoinRefusal | message: Str {
   room_full           | "That room is full. Pick another with: join NAME ROOM"
 }
 
-// `missed` has this game's rounds that were finished before the player joined.
-data Player { name: Name, points: Int = 0, missed: ProofOnly<List<Round>> = proof_only([]) }
+// `style` is none for a person. `missed` has this game's rounds that were finished before the
+// player joined.
+data Player {
+  name: Name,
+  style: Style? = none,
+  points: Int = 0,
+  missed: ProofOnly<List<Round>> = proof_only([]),
+}
 
 pub const bidding_time = 5m
 pub const turn_time = 4m
 const warning_time = 30s
 
-// When the bidding or the turn ends, and whether the players have been warned of that.
-data Timer { deadline: MonotonicTime, has_warned: Bool = false }
+// A bot's turn has to last 1 to 3 seconds, and the timer may find it up to a second after this.
+const bot_turn_time = 1250ms
+
+// When the bidding or the turn ends, and whether the players have yet to be warned of that.
+data Timer { deadline: MonotonicTime, will_warn: Bool = true }
 
 data Game { round: Round, upcoming: List<Deal>, timer: Timer }
 
@@ -77,6 +87,10 @@ pub fn Room.is_empty(self) -> Bool { @players.is_empty() }
 
 fn Room.names(self) -> List<Name> { @players.map(player => player.name) }
 
+pub fn Room.is_bot(self, name: Name) -> Bool {
+  @players.any(player => player.name == name and player.style is not none)
+}
+
 // Returns what players have to be told, in order, and forgets it.
 pub fn Room.take_notices(edit self) -> List<Notice> { replace(edit @notices, []) }
 
@@ -113,6 +127,17 @@ pub fn Room.join(edit self, name: Name) {
   }
 }
 
+// Seats a bot for the person with this name.
+pub fn Room.add_bot(edit self, name: Name, style: Style) {
+  require @names().has(name)
+
+  if @players.size >= max_players { return @tell(name, "The room is full.") }
+  var number = 1
+  while @names().has(Name("bot{number}")) { number += 1 }
+  @tell_everyone("bot{number} joins, a {style.name} bot.")
+  @players.push(Player { name: Name("bot{number}"), style, missed: @played })
+}
+
 pub fn Room.leave(edit self, name: Name, now: MonotonicTime) {
   claim every player in @players { player.name != name }
   claim if (old self).is_settled() and old @game is some(before) {
@@ -126,6 +151,12 @@ pub fn Room.leave(edit self, name: Name, now: MonotonicTime) {
   // Nobody else loses their place in line.
   claim if (old self).is_settled() and old @game is some(before) {
     @line_since(before) == before.round.waiting.filter(bid => bid.player != name)
+  }
+
+  // The last person takes the bots and the game with them.
+  if @players.all(player => player.name == name or player.style is not none) {
+    self = Room { notices: @notices }
+    return
   }
 
   @players.retain(player => player.name != name)
@@ -168,7 +199,7 @@ fn Room.begin_round(edit self, deals: [Deal], now: MonotonicTime) {
 
   deal = deals[0]
   entrants = List.filled_by(@players.size, i => {
-    Entrant { player: @players[i].name, climber: deal.climbers[i] }
+    Entrant { player: @players[i].name, climber: deal.climbers[i], style: @players[i].style }
   })
 
   round = Round(deal.problem, entrants)
@@ -257,7 +288,7 @@ pub fn Room.is_due(self, now: MonotonicTime) -> Bool {
   claim if @game is some(game) and now >= game.timer.deadline { result }
 
   timer = (@game else return false).timer
-  now >= if timer.has_warned { timer.deadline } else { timer.deadline - warning_time }
+  now >= if timer.will_warn { timer.deadline - warning_time } else { timer.deadline }
 }
 
 pub fn Room.tick(edit self, now: MonotonicTime) {
@@ -275,11 +306,11 @@ pub fn Room.tick(edit self, now: MonotonicTime) {
 
   if not @is_due(now) { return }
   if now < @current_game().timer.deadline {
-    @current_game().timer.has_warned = true
+    @current_game().timer.will_warn = false
     return @tell_everyone("{warning_time.seconds()} seconds left.")
   }
 
-  @tell_everyone("Time's up.")
+  if @round().is_bots_turn() { @round().climb_for_bot() } else { @tell_everyone("Time's up.") }
   @advance(now)
 }
 
@@ -313,14 +344,22 @@ fn Room.advance(edit self, now: MonotonicTime) {
   }
 
   match @round().stage {
-    :bidding => @tell_everyone(report.bids(@round()))
+    :bidding => {
+      for name in @round().bid_for_bots() { @tell_everyone("{name} has bid.") }
+      @tell_everyone(report.bids(@round()))
+    }
     :climbing(turn) => @tell_everyone("{turn.bid.player} is off the wall.")
     :over => panic("a round that's over is replaced at once")
   }
 
   @round().advance()
   if @round().stage is :over { return @finish_round(now) }
-  @current_game().timer = Timer { deadline: now + turn_time }
+  @current_game().timer = if @round().is_bots_turn() {
+    Timer { deadline: now + bot_turn_time, will_warn: false }
+  } else {
+    Timer { deadline: now + turn_time }
+  }
+
   for name in @names() { @tell(name, report.look(@round(), name)) }
 }
 
@@ -386,7 +425,7 @@ fn Room.finish_game(edit self) {
   }
 
   @tell_everyone("Game over. {verdict} To play again, type: start")
-  for edit player in @players { player = Player { name: player.name } }
+  for edit player in @players { player = Player { name: player.name, style: player.style } }
   @played = proof_only([])
 }
 

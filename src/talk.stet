@@ -76,6 +76,9 @@ fn play(edit connection: listener.Connection, seat: Seat, seed: u64?) {
     // A typo mustn't cost a player their game, so a bad line doesn't end the connection.
     match command.parse(line) {
       some(:join(_)) => connection.send("You've already joined.\n")
+      some(:add_bot(style)) => {
+        shared_state.change(Shared, (state, tx) => state.add_bot(edit tx, seat, style))
+      }
       some(:start) => start_game(edit connection, seat, seed)
       some(:act(action)) => {
         shared_state.change(
