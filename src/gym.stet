@@ -54,8 +54,8 @@ fn Gym.deliver(edit self, edit tx: Tx, room_name: Name) {
   }
 }
 
-pub fn Gym.join(edit self, edit tx: Tx, seat: Seat) {
-  @rooms.get_or_insert(seat.room, Room()).join(seat.player)
+pub fn Gym.join(edit self, edit tx: Tx, seat: Seat, now: MonotonicTime) {
+  @rooms.get_or_insert(seat.room, Room()).join(seat.player, now)
   @outboxes.put(seat, Outbox {})
   @deliver(edit tx, seat.room)
 }

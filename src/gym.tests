@@ -1,7 +1,7 @@
 test "a room and its outboxes are forgotten when its last player leaves" {
   var gym = Gym {}, tx = Tx.for_test()
   seats = [Seat { room: "cave", player: "ann" }, Seat { room: "cave", player: "bob" }]
-  for seat in seats { gym.join(edit tx, seat) }
+  for seat in seats { gym.join(edit tx, seat, Clock.monotonic()) }
   for seat in seats { gym.leave(edit tx, seat, Clock.monotonic()) }
   gym.leave(edit tx, seats[0], Clock.monotonic())
   expect gym.rooms.is_empty() and gym.outboxes.is_empty()
@@ -10,7 +10,7 @@ test "a room and its outboxes are forgotten when its last player leaves" {
 test "bots get no outbox, and go with the room's last person" {
   var gym = Gym {}, tx = Tx.for_test()
   seat = Seat { room: "cave", player: "ann" }
-  gym.join(edit tx, seat)
+  gym.join(edit tx, seat, Clock.monotonic())
   for style in Style.all { gym.add_bot(edit tx, seat, style) }
   gym.start(edit tx, seat, setter.deal_walls(1, 3), Clock.monotonic())
   expect gym.outboxes.keys() == [seat]

@@ -409,3 +409,40 @@ test "bots can win, and stay for the next game" with scenarios {
     expect send("ann", "bid 14").contains("The bids: bot1 11, ann 14.")
   })
 }
+
+test "a person takes the newest bot's seat, unless their name is taken" with scenarios {
+  with_server(() => {
+    expect ann_types(List.filled(5, "bot")) == "bot5 joins, a steady bot.\n"
+    expect send("ann", "bot") == "The room is full.\n"
+    for name in ["ann", "bot5"] {
+      expect send("other", "join {name}").ends_with("That name is taken in this room.\n")
+    }
+
+    expect receive("ann") == ""
+    expect send("other", "join bob").contains("Here: ann, bot1, bot2, bot3, bot4, bob.")
+    expect receive("ann") == "bot5 leaves.\nbob joins.\n"
+  })
+}
+
+test "a bot gives up its seat even on the wall, and the next climber is called" with scenarios {
+  with_server(() => {
+    _ = ann_types(["bot wary", "bot wary", "bot wary", "bot wary", "bot bold", "start"])
+    expect send("ann", "bid 20").ends_with("bot5 is on the wall.\n")
+    expect join("bob").ends_with("You'll be dealt in on the next wall.\n")
+    told = receive("ann")
+    expect told.starts_with("bot5 leaves.\nbot5 is off the wall.\n")
+    expect told.ends_with("bot1 is on the wall.\nbob joins.\n")
+    expect pictures(told)[0].chalk() == Set.of([at("c3"), at("e3")])
+  })
+}
+
+test "of six who join a game with five bots at once, five get a seat" with scenarios {
+  with_server(() => {
+    _ = ann_types(["bot", "bot", "bot", "bot", "bot", "start", "bid 20"])
+    replies = simulate(only: [], () => tasks.map_index(6, i => join("p{i}")))
+    expect replies.count(reply => reply.contains("Welcome")) == 5
+    expect replies.count(reply => reply.contains("That room is full.")) == 1
+    told = listen("ann", 1s)
+    expect told.count(" leaves.") == 5 and told.contains("Your turn: 20 moves left.")
+  })
+}

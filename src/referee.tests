@@ -220,7 +220,7 @@ test "whatever six players do, they hear what a referee would say, and can't sta
   deals = setter.deal_walls(seed, 3)
   var referee = Referee { deals, face: deals[0].problem.wall, deadline: now }
   for i in 0..6 {
-    room.join(Name("p{i}"))
+    room.join(Name("p{i}"), now)
     referee.scores[Name("p{i}")] = 0
   }
 
@@ -229,9 +229,9 @@ test "whatever six players do, they hear what a referee would say, and can't sta
     name = Name("p{rng.below(7)}")
     if not referee.scores.has(name) {
       if referee.scores.size == 6 {
-        expect room.join(name) fails :room_full
+        expect room.join(name, now) fails :room_full
       } else if rng.chance(0.3) {
-        room.join(name)
+        room.join(name, now)
         referee.scores[name] = 0
       }
     } else if referee.number == 0 {

@@ -114,9 +114,14 @@ fn Room.tell_each(edit self, name: Name, own: Str, others: Str) {
   }
 }
 
-pub fn Room.join(edit self, name: Name) {
+// In a full room, the newest bot gives up its seat.
+pub fn Room.join(edit self, name: Name, now: MonotonicTime) {
   if @players.any(player => player.name == name) { fail JoinRefusal.name_taken }
-  if @players.size >= max_players { fail JoinRefusal.room_full }
+  if @players.size >= max_players {
+    newest = @players.last_where(player => player.style is not none) else fail JoinRefusal.room_full
+    @leave(newest.name, now)
+  }
+
   @tell_everyone("{name} joins.")
   @players.push(Player { name, missed: @played })
   @tell(name, "Welcome, {name}. Here: {@names().join(", ")}.")

@@ -15,7 +15,7 @@ fn ladder_deals() -> List<Deal> {
 
 fn playing(names: [Name]) -> Room {
   var room = Room()
-  for name in names { room.join(name) }
+  for name in names { room.join(name, Clock.monotonic()) }
   room.start(names[0], ladder_deals(), Clock.monotonic())
   room
 }
@@ -60,7 +60,7 @@ test "bids are revealed together, and the boldest is called" {
 
 test "the bidding doesn't wait for someone who left, or who came late" {
   var room = playing(["ann", "bob", "cat"])
-  room.join("dan")
+  room.join("dan", Clock.monotonic())
   expect room.ask("dan", "bid 1") == "You'll be dealt in on the next wall."
   room.enter("ann", "bid 9")
   room.enter("bob", "bid 8")
@@ -158,7 +158,7 @@ test "someone who takes a leaver's name gets none of their points, and plays the
   room.enter("bob", "bid 20")
   room.top_out("ann")
   room.leave("ann", Clock.monotonic())
-  room.join("ann")
+  room.join("ann", Clock.monotonic())
   expect room.ask("bob", "drop").contains("Scores: bob 0, ann 0.")
   expect room.told("ann").contains("You are the gibbon")
 }
@@ -170,7 +170,7 @@ test "the results give no points to someone who kept their bid and then left" {
   room.enter("bob", "bid 20")
   room.top_out("ann")
   room.leave("ann", Clock.monotonic())
-  if each(true, false) { room.join("ann") }
+  if each(true, false) { room.join("ann", Clock.monotonic()) }
   expect room.ask("bob", "drop").lines().first_where(line => line.starts_with("ann kept"))
     == "ann kept a bid of {shortest} (shortest {shortest}), but left: 0 points."
 }
@@ -231,7 +231,7 @@ type Step = join(Who) | leave(Who) | start(Who) | act(Who, Action) | bid_all | c
 
 fn Room.take_step(edit self, step: Step, now: MonotonicTime) {
   match step {
-    :join(who) => @join(Name(who.name)) catch _ {}
+    :join(who) => @join(Name(who.name), now) catch _ {}
     :leave(who) if @names().has(Name(who.name)) => @leave(Name(who.name), now)
     :start(who) if @names().has(Name(who.name)) => @start(Name(who.name), ladder_deals(), now)
     :act(who, action) if @names().has(Name(who.name)) => @act(Name(who.name), action, now)
@@ -331,17 +331,17 @@ fn Room.play_turn(edit self, edit witness: Witness, edit rng: Rng) {
 
   witness.chalk.add_all(handled)
   witness.check(edit self, is_last)
-  if not @names().has(name) { @join(name) }
+  if not @names().has(name) { @join(name, Clock.monotonic()) }
 }
 
 test "pictures show only the flaws that I've felt, until the last shows all of them" (seed: u64) {
   var rng = random.new(seed), room = Room()
   deals = setter.deal_walls(seed, walls_per_game)
-  for name in ["ann", "bob", "cat"] { room.join(Name(name)) }
+  for name in ["ann", "bob", "cat"] { room.join(Name(name), Clock.monotonic()) }
   room.start("ann", deals, Clock.monotonic())
   for i, deal in deals {
     var witness = Witness { holds: deal.problem.wall.holds }
-    room.join(Name("watcher{i}"))
+    room.join(Name("watcher{i}"), Clock.monotonic())
     bidders = room.round().undecided()
     for name in bidders { room.enter(name, "bid {1 + rng.below(20)}") }
     witness.check(edit room, false)

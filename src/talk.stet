@@ -45,7 +45,10 @@ fn admit(edit connection: listener.Connection) -> Member? {
     connection.mark_idle()
     match command.parse(connection.read_line(max_line_size)) {
       some(:join(seat)) => {
-        shared_state.change(Shared, (state, tx) => state.join(edit tx, seat)) catch refusal {
+        shared_state.change(
+          Shared,
+          (state, tx) => state.join(edit tx, seat, Clock.monotonic()),
+        ) catch refusal {
           connection.send("{refusal.message}\n")
           continue
         }

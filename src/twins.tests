@@ -17,9 +17,9 @@ fn twins(deals: [Deal], edit rng: Rng) -> Twins {
   var pair = Twins { rooms: [Room(), Room()], names: players, players, now: Clock.monotonic() }
   if players.size < max_players { pair.names.push("watcher") }
   for i, edit each in pair.rooms {
-    for name in players { each.join(name) }
+    for name in players { each.join(name, pair.now) }
     each.start(players[0], List.filled(walls_per_game, deals[i]), pair.now)
-    for name in pair.names[players.size..] { each.join(name) }
+    for name in pair.names[players.size..] { each.join(name, pair.now) }
   }
 
   pair
