@@ -18,7 +18,14 @@ pub data Seat { room: Name, player: Name }
 // What a player can do during a game.
 pub type Action = look | rehearse(Move) | undo | bid(MoveCount) | move(Move) | drop
 
-pub type Command = join(Seat) | add_bot(Style) | start | act(Action) | help | quit
+pub type Command =
+  | join(Seat)
+  | add_bot(Style)
+  | remove_bot(Name)
+  | start
+  | act(Action)
+  | help
+  | quit
 
 // Returns none if the line isn't a command. Case doesn't matter.
 pub fn parse(line: [u8]) -> Command? {
@@ -28,6 +35,7 @@ pub fn parse(line: [u8]) -> Command? {
     ["join", player, room] => :join(Seat { room: try Name.of(room), player: try Name.of(player) })
     ["bot"] => :add_bot(:steady)
     ["bot", style] => :add_bot(try Style.from_name(style))
+    ["unbot", name] => :remove_bot(try Name.of(name))
     ["start"] => :start
     ["look"] => :act(:look)
     ["try", limb, spot] => :act(:rehearse(try parse_move(limb, spot)))
@@ -51,7 +59,8 @@ expect parse("RF b10") == :act(:move(Move { limb: :right_foot, to: Spot { column
 expect parse(each("lh", "lh z9", "knee c4", "lh c4 rh e4")) is none
 expect parse(each("bot", "bot steady")) == :add_bot(:steady)
 expect parse("Bot BOLD") == :add_bot(:bold)
-expect parse(each("bot shy", "bot c4", "bot bold wary")) is none
+expect parse(each("bot shy", "bot c4", "bot bold wary", "unbot", "unbot a\u{1b}b")) is none
+expect parse("unbot Bot2") == :remove_bot("bot2")
 expect parse("bid 12") == :act(:bid(12))
 expect parse(each("bid", "bid 0", "bid -3", "bid 100", "bid 99999999999999999999")) is none
 expect parse(each("", "join", "join a b c", "join a\u{1b}b", "join abcdefghijklmnopq")) is none

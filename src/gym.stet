@@ -65,6 +65,11 @@ pub fn Gym.add_bot(edit self, edit tx: Tx, seat: Seat, style: Style) {
   @deliver(edit tx, seat.room)
 }
 
+pub fn Gym.remove_bot(edit self, edit tx: Tx, seat: Seat, bot_name: Name, now: MonotonicTime) {
+  @rooms.at_to_edit(seat.room).remove_bot(seat.player, bot_name, now)
+  @deliver(edit tx, seat.room)
+}
+
 pub fn Gym.start_refusal(self, seat: Seat) -> Text? { @rooms.at(seat.room).start_refusal() }
 
 pub fn Gym.start(edit self, edit tx: Tx, seat: Seat, deals: [Deal], now: MonotonicTime) {

@@ -446,3 +446,29 @@ test "of six who join a game with five bots at once, five get a seat" with scena
     expect told.count(" leaves.") == 5 and told.contains("Your turn: 20 moves left.")
   })
 }
+
+test "unbot only removes a bot, and only between games" with scenarios {
+  with_server(() => {
+    for name in ["ann", "bot1"] { _ = join(name) }
+    _ = receive("ann")
+    expect send("ann", "bot wary") == "bot2 joins, a wary bot.\n"
+    expect send("ann", "unbot bot1") == "bot1 isn't a bot here.\n"
+    expect send("ann", "unbot bot2") == "bot2 leaves.\n"
+    expect receive("bot1") == "bot2 joins, a wary bot.\nbot2 leaves.\n"
+    for line in ["bot", "start"] { _ = send("ann", line) }
+    expect send("ann", "unbot bot2") == "Bots stay until the game is over.\n"
+    for name in ["ann", "bot1", "bot3"] {
+      expect send("ann", "unbot {name}") == "{name} isn't a bot here.\n"
+    }
+  })
+}
+
+test "a bot's name is used again, and the newest bot is the last to have been added"
+    with scenarios {
+  with_server(() => {
+    expect ann_types(["bot", "bot", "bot", "bot", "bot", "unbot bot2", "bot bold"])
+      == "bot2 joins, a bold bot.\n"
+    _ = join("bob")
+    expect receive("ann") == "bot2 leaves.\nbob joins.\n"
+  })
+}

@@ -143,6 +143,12 @@ pub fn Room.add_bot(edit self, name: Name, style: Style) {
   @players.push(Player { name: Name("bot{number}"), style, missed: @played })
 }
 
+pub fn Room.remove_bot(edit self, name: Name, bot_name: Name, now: MonotonicTime) {
+  if not @is_bot(bot_name) { return @tell(name, "{bot_name} isn't a bot here.") }
+  if @game is not none { return @tell(name, "Bots stay until the game is over.") }
+  @leave(bot_name, now)
+}
+
 pub fn Room.leave(edit self, name: Name, now: MonotonicTime) {
   claim every player in @players { player.name != name }
   claim if (old self).is_settled() and old @game is some(before) {

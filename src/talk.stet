@@ -82,6 +82,12 @@ fn play(edit connection: listener.Connection, seat: Seat, seed: u64?) {
       some(:add_bot(style)) => {
         shared_state.change(Shared, (state, tx) => state.add_bot(edit tx, seat, style))
       }
+      some(:remove_bot(name)) => {
+        shared_state.change(
+          Shared,
+          (state, tx) => state.remove_bot(edit tx, seat, name, Clock.monotonic()),
+        )
+      }
       some(:start) => start_game(edit connection, seat, seed)
       some(:act(action)) => {
         shared_state.change(
