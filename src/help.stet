@@ -1,4 +1,5 @@
 // The rules and commands, as players read them.
+import ./bot { Style }
 import ./climber { weight }
 import ./command { max_bid }
 import ./room { bidding_time, turn_time, walls_per_game }
@@ -21,7 +22,13 @@ pub fn text() -> Text {
     A kept bid scores {exact_points}, less 1 for each move that it's over your climber's
     shortest route, and at least 1. The first on the wall gets {onsight_bonus} more for it.
 
+    A bot is a rival that the server plays, and knows only what you would. It bids
+    after the people: its shortest route as the wall looks, plus {Style.bold.spare} if it's bold,
+    {Style.steady.spare} if steady and {Style.wary.spare} if wary. In a full room, it gives its seat to a person.
+
       join NAME [ROOM]  take a seat
+      bot [STYLE]       add a bold, steady or wary bot (steady if you don't say)
+      unbot NAME        remove a bot, between games
       start             begin a game for everyone in the room
       look              show the wall
       try lh c5         rehearse a move from the ground, as the holds look

@@ -472,3 +472,14 @@ test "a bot's name is used again, and the newest bot is the last to have been ad
     expect receive("ann") == "bot2 leaves.\nbob joins.\n"
   })
 }
+
+test "someone who's alone is pointed to bots, and help explains them" with scenarios {
+  with_server(() => {
+    hint = "To add a rival that the server plays, type: bot\n"
+    expect join("ann").ends_with("anyone can type: start\n{hint}")
+    expect send("ann", "start") == "It takes at least 2 players.\n{hint}"
+    expect join("bob").ends_with("anyone can type: start\n")
+    help = send("bob", "help")
+    expect ["bot [STYLE]", "unbot NAME", "2 if steady"].all(words => help.contains(words))
+  })
+}

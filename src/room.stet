@@ -15,6 +15,8 @@ pub const min_players = 2
 pub const max_players = 6
 pub const walls_per_game = 3
 
+const bot_hint = "To add a rival that the server plays, type: bot"
+
 // Text for one player, without its last newline.
 pub data Notice { to: Name, text: Text }
 
@@ -127,6 +129,7 @@ pub fn Room.join(edit self, name: Name, now: MonotonicTime) {
   @tell(name, "Welcome, {name}. Here: {@names().join(", ")}.")
   if @game is none {
     @tell(name, "Once there are {min_players} to {max_players} of you, anyone can type: start")
+    if @players.size == 1 { @tell(name, bot_hint) }
   } else {
     @tell(name, "A game is under way. You'll be dealt in on the next wall.")
   }
@@ -180,7 +183,11 @@ pub fn Room.leave(edit self, name: Name, now: MonotonicTime) {
 // Why a game can't start now, or none if it can.
 pub fn Room.start_refusal(self) -> Text? {
   if @game is not none { return "A game is already under way." }
-  if @players.size < min_players { "It takes at least {min_players} players." } else { none }
+  if @players.size < min_players {
+    "It takes at least {min_players} players.\n{bot_hint}"
+  } else {
+    none
+  }
 }
 
 pub fn Room.start(edit self, name: Name, deals: [Deal], now: MonotonicTime) {

@@ -39,7 +39,7 @@ fn Room.ask(edit self, name: Name, line: Str) -> Text {
 
 test "a game needs two players, and each gets a different climber" {
   var room = playing(["ann"])
-  expect room.told("ann").ends_with("It takes at least 2 players.")
+  expect room.told("ann").ends_with("It takes at least 2 players.\n{bot_hint}")
   expect room.ask("ann", "bid 9") == "No game is under way. Type: start"
 
   room = playing(["ann", "bob"])
