@@ -1,19 +1,24 @@
 // Plays drawn games with a full room, and checks what's announced against a plain referee.
 import random { Rng }
+import ./bot { Style }
 import ./climb { Climb }
 import ./climber { Climber }
 import ./command { Action, Name }
 import ./room { Room }
 import ./samples { allowed_moves, any_move }
 import ./setter { Deal }
+import ./turn { Bid, Turn }
 import ./wall { Wall }
+import ./route
 
-// The rules as README.md and NOTES.md give them. It shares only the rule for a move with the code,
-// and that's proved. `number` is the wall's, or 0 between games, and `bids` are in order of
-// arrival. `tally` has the points that the room has announced for each player.
+// The rules as README.md and NOTES.md give them. It shares with the code only the rule for a move,
+// which is proved, and the search and a bot's moves, which have their own tests. `number` is the
+// wall's, or 0 between games, and `bids` are in order of arrival. `tally` has the points that the
+// room has announced for each player.
 data Referee {
   deals: List<Deal>,
   scores: Map<Name, Int> = Map(),
+  bots: Map<Name, Style> = Map(),
   number: Int = 0,
   face: Wall,
   dealt: Map<Name, Climber> = Map(),
@@ -46,7 +51,28 @@ fn Referee.deal_wall(edit self, now: MonotonicTime) {
   @allow(5m, now)
 }
 
+fn Referee.people(self) -> List<Name> { @scores.keys().filter(name => not @bots.has(name)) }
+
+fn Referee.has_every_bid(self) -> Bool {
+  @bids.size == @dealt.count((name, _) => not @bots.has(name))
+}
+
+fn Referee.bid_for_bots(edit self) {
+  for name, climber in @dealt {
+    style = @bots.get(name) else continue
+    spare = match style {
+      :bold => 0
+      :steady => 2
+      :wary => 4
+    }
+
+    seen = route.shortest(@face.as_it_looks(), climber) else panic("no route")
+    @bids.push((name, seen.moves.size + spare))
+  }
+}
+
 fn Referee.end_stage(edit self, now: MonotonicTime) {
+  if @turn is none { @bid_for_bots() }
   if @turn.take() is some(turn) {
     @score(turn)
   } else if @bids.is_empty() {
@@ -59,7 +85,9 @@ fn Referee.end_stage(edit self, now: MonotonicTime) {
   boldest = @bids.find_min_by(bid => bid.1) else return @end_wall(now)
   (name, bid) = @bids.remove(boldest)
   @turn = Attempt { name, bid, climb: Climb(@face, @dealt.get(name) else panic("not dealt in")) }
-  @allow(4m, now)
+
+  // These games keep time in whole seconds.
+  @allow(if @bots.has(name) { 2s } else { 4m }, now)
 }
 
 fn Referee.score(edit self, turn: Attempt) {
@@ -107,14 +135,33 @@ fn Referee.end_wall(edit self, now: MonotonicTime) {
   @number = 0
 }
 
+fn Referee.join(edit self, name: Name, now: MonotonicTime) {
+  if @scores.size == 6 { @leave(@bots.keys().last() else panic("no seat"), now) }
+  @scores[name] = 0
+}
+
+fn Referee.add_bot(edit self, style: Style) {
+  if @scores.size == 6 { return }
+  names = List.filled_by(6, i => Name("bot{i + 1}"))
+  name = names.first_where(each => not @scores.has(each)) else panic("no name")
+  @scores[name] = 0
+  @bots[name] = style
+}
+
 fn Referee.leave(edit self, name: Name, now: MonotonicTime) {
+  if @people() == [name] {
+    self = Referee { deals: @deals, face: @face, deadline: now }
+    return
+  }
+
+  @bots.retain((each, _) => each != name)
   @scores.retain((each, _) => each != name)
   @tally.retain((each, _) => each != name)
   if @number == 0 { return }
   @dealt.retain((each, _) => each != name)
   @earned.retain((each, _) => each != name)
   @bids.retain(bid => bid.0 != name)
-  is_done = if @turn is some(turn) { turn.name == name } else { @bids.size == @dealt.size }
+  is_done = if @turn is some(turn) { turn.name == name } else { @has_every_bid() }
   if is_done { @end_stage(now) }
 }
 
@@ -130,13 +177,20 @@ fn Referee.act(edit self, name: Name, action: Action, now: MonotonicTime) {
     if is_done { @end_stage(now) }
   } else if action is :bid(moves) and @dealt.has(name) and @bids.all(bid => bid.0 != name) {
     @bids.push((name, moves))
-    if @bids.size == @dealt.size { @end_stage(now) }
+    if @has_every_bid() { @end_stage(now) }
   }
 }
 
 fn Referee.tick(edit self, now: MonotonicTime) {
   if @number == 0 { return }
-  if now >= @deadline {
+  if edit @turn is some(turn) and @bots.has(turn.name) {
+    if now < @deadline { return }
+    var played =
+      Turn(Bid { player: turn.name, climber: turn.climb.climber, moves: turn.bid }, @face)
+    bot.take_turn(edit played)
+    turn.climb = played.climb
+    @end_stage(now)
+  } else if now >= @deadline {
     @said.push("Time's up.")
     @end_stage(now)
   } else if now + 30s >= @deadline and not @has_warned {
@@ -168,14 +222,15 @@ fn Referee.add_up(edit self, heard: [Str]) {
   }
 }
 
-// Everyone in the room has been told just what the referee said, and nobody else anything.
-fn Referee.check(edit self, edit room: Room) {
+// Everyone in the room has been told just what the referee said, and nobody else anything. A
+// newcomer misses whatever happened when a bot left to make room.
+fn Referee.check(edit self, edit room: Room, newcomer: Name? = none) {
   notices = room.take_notices()
   expect notices.all(notice => @scores.has(notice.to))
   for i, name in @scores.keys() {
     told = notices.filter(notice => notice.to == name).map(notice => notice.text).join("\n")
     heard = told.lines().filter(line => announcements.any(words => line.contains(words)))
-    expect heard.join("\n") == @said.join("\n")
+    expect heard.join("\n") == if name == newcomer { "" } else { @said.join("\n") }
     if i == 0 { @add_up(heard) }
   }
 
@@ -187,7 +242,7 @@ fn Referee.check(edit self, edit room: Room) {
 fn Referee.draw_action(self, anyone: Name, edit rng: Rng) -> (Name, Action) {
   if @number > 0 and rng.chance(0.85) {
     problem = @deals[@number - 1].problem
-    if @turn is some(turn) {
+    if @turn is some(turn) and not @bots.has(turn.name) {
       moves = allowed_moves(turn.climb)
       planned = problem.route(turn.climb.climber).moves.get(turn.climb.moves.size)
       if planned is some(move) and moves.has(move) { return (turn.name, :move(move)) }
@@ -255,14 +310,68 @@ test "whatever six players do, they hear what a referee would say, and can't sta
     now += 1s
   }
 
-  // Now everyone goes quiet. Three biddings and eighteen turns take 87 minutes.
-  limit = now + 87m
-  while referee.number > 0 {
-    now = max(now, referee.deadline)
+  referee.go_quiet(edit room, now)
+}
+
+// Everyone goes quiet. Three biddings and eighteen turns take 87 minutes.
+fn Referee.go_quiet(edit self, edit room: Room, since: MonotonicTime) {
+  var now = since
+  while @number > 0 {
+    now = max(now, @deadline)
     room.tick(now)
-    referee.tick(now)
-    referee.check(edit room)
+    @tick(now)
+    @check(edit room)
   }
 
-  expect now <= limit
+  expect now <= since + 87m
+}
+
+// Up to four people come and go, add and remove bots, and take their seats. One uses a bot's name.
+test "with bots too, everyone hears what a referee would say, and nobody is kept out" (seed: u64) {
+  var rng = random.new(seed), room = Room(), now = Clock.monotonic()
+  deals = setter.deal_walls(seed, 3)
+  var referee = Referee { deals, face: deals[0].problem.wall, deadline: now }
+  people: List<Name> = ["ann", "bot2", "bob", "cat"]
+  (crowd, unrest) = (rng.between(1, 4), [0.02, 0.1, 0.3][rng.below(3)])
+  for _ in 0..rng.between(20, 300) {
+    name = people[rng.below(crowd)]
+    if referee.bots.has(name) {
+      expect room.join(name, now) fails :name_taken
+    } else if not referee.scores.has(name) {
+      if rng.chance(0.3) {
+        room.join(name, now)
+        referee.join(name, now)
+        referee.check(edit room, newcomer: name)
+      }
+    } else if rng.chance(if referee.number == 0 { 0.6 } else { unrest }) {
+      style = Style.all[rng.below(3)]
+      room.add_bot(name, style)
+      referee.add_bot(style)
+    } else if rng.chance(if referee.number == 0 { 0.5 } else { unrest }) {
+      target = Name("bot{rng.between(1, 5)}")
+      room.remove_bot(name, target, now)
+      if referee.number == 0 and referee.bots.has(target) { referee.leave(target, now) }
+    } else if referee.number == 0 {
+      room.start(name, deals, now)
+      if referee.scores.size >= 2 { referee.deal_wall(now) }
+    } else if not rng.chance(unrest) {
+      (actor, action) = referee.draw_action(name, edit rng)
+      room.act(actor, action, now)
+      referee.act(actor, action, now)
+    } else if rng.chance(0.5) {
+      room.leave(name, now)
+      referee.leave(name, now)
+    } else {
+      now = max(now, referee.deadline)
+    }
+
+    referee.check(edit room)
+    if room.is_due(now) { room.tick(now) }
+    referee.tick(now)
+    referee.check(edit room)
+    expect room.is_empty() == referee.people().is_empty()
+    now += 1s
+  }
+
+  referee.go_quiet(edit room, now)
 }

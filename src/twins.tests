@@ -1,5 +1,6 @@
 // Plays pairs of games that differ only in a secret, and compares all that the others are told.
 import random { Rng }
+import ./bot { Style }
 import ./climb { Climb }
 import ./command { Action, MoveCount, Name }
 import ./room { Room, max_players, walls_per_game }
@@ -224,4 +225,68 @@ test "nobody can tell what flaws a wall has, apart from those that they've felt"
     expect pair.compare(none, until: "The wall as it really was:") == (i == pair.players.size - 1)
     faces = [climbs[0].chalked_wall(), climbs[1].chalked_wall()]
   }
+}
+
+// Ann and one to five bots start a game in each room.
+fn twins_with_bots(deals: [Deal], edit rng: Rng) -> Twins {
+  styles = List.filled_by(rng.between(1, max_players - 1), _ => Style.all[rng.below(3)])
+  var pair = Twins {
+    rooms: [Room(), Room()],
+    names: ["ann"],
+    players: ["ann"],
+    now: Clock.monotonic(),
+  }
+
+  for i, edit each in pair.rooms {
+    each.join("ann", pair.now)
+    for style in styles { each.add_bot("ann", style) }
+    each.start("ann", List.filled(walls_per_game, deals[i]), pair.now)
+  }
+
+  pair
+}
+
+fn Twins.tick(edit self, after: Duration) {
+  @now += after
+  for edit each in @rooms { each.tick(@now) }
+}
+
+// Ann bids too much to go ahead of a bot, so that her climb leaves them no chalk.
+test "bots bid and climb the same whatever I've bid or rehearsed" (seed: u64) {
+  var rng = random.new(seed)
+  deal = setter.deal_walls(seed, 1)[0]
+  var pair = twins_with_bots([deal, deal], edit rng)
+  for move in deal.problem.route(deal.climbers[0]).moves {
+    pair.rooms[0].act("ann", :rehearse(move), pair.now)
+  }
+
+  bids: List<MoveCount> = [25, 99]
+  for i, edit each in pair.rooms { each.act("ann", :bid(bids[i]), pair.now) }
+  var announced = List<Text>()
+  for edit each in pair.rooms {
+    line = each.take_notices().first_where(notice => notice.text.starts_with("The bids: bot"))
+    announced.push((line else panic("the bidding isn't over")).text.cut_text(", ann ").0)
+  }
+
+  expect announced[0] == announced[1]
+
+  // The picture after each bot's turn shows its chalk. The last ends with Ann's limbs and her plan.
+  for _ in 0..max_players { pair.tick(3s) }
+  expect pair.compare(none, until: "\n  rf on ")
+}
+
+test "bots bid the same whatever the flaws, and give none away while they climb" (seed: u64) {
+  var rng = random.new(seed)
+  deal = setter.deal_walls(seed, 1)[0]
+  other = Deal { ..deal, problem: with_other_flaws(deal.problem, edit rng) }
+  var pair = twins_with_bots([deal, other], edit rng)
+  pair.act("ann", :bid(99))
+  expect not pair.compare(none, until: "is off the wall.")
+  for _ in 0..30 {
+    pair.pry(deal.problem.wall, none, edit rng)
+    pair.tick(100ms)
+    if pair.compare(none, until: "is off the wall.") { return }
+  }
+
+  panic("a bot's turn took over 3 seconds")
 }
