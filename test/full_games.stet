@@ -2,6 +2,7 @@
 //
 // With a fixed seed, every game has the same walls. A first room gives up on each wall, and is told
 // the shortest routes. The other rooms then bid those exactly, and every bid has to be kept.
+// Last, many people each play a wall against five bots, whose turns have to keep time.
 import exec
 import net
 import settings
@@ -9,6 +10,7 @@ import tasks
 import server/listener { Connection }
 
 const room_count = 40
+const bot_room_count = 100
 const seats = 6
 const walls = 3
 
@@ -87,6 +89,27 @@ fn climb_all(edit players: List<Connection>, all: [Routes]) {
   _ = read_to(edit players[0], "Game over.")
 }
 
+fn play_bots(port: net.Port, room: Str) {
+  socket = net.connect("127.0.0.1", port)
+  var player = listener.wrap_outgoing(socket.id(), 60s)
+  ask(edit player, "join ann {room}", "Welcome")
+  for style in ["bold", "steady", "wary", "wary", "wary"] {
+    ask(edit player, "bot {style}", "joins")
+  }
+
+  ask(edit player, "start", "starts a game")
+  bid(edit player, 99)
+  _ = read_to(edit player, "The bids: ")
+  for _ in 1..seats {
+    began = Clock.monotonic()
+    ask(edit player, "undo", "Rehearsed")
+    _ = read_to(edit player, "is off the wall")
+    if not (1s <= Clock.monotonic() - began <= 3s) { panic("a bot's turn didn't keep time") }
+  }
+
+  ask(edit player, "drop", "=== Wall 2")
+}
+
 fn main() {
   program = Env.get("PROGRAM") else panic("PROGRAM isn't set")
   port = settings.port("PORT") else panic("PORT isn't set")
@@ -100,6 +123,8 @@ fn main() {
     room_count,
     i => with_game(port, "r{i}", players => climb_all(edit players, all)),
   )
+
+  tasks.each_index(bot_room_count, i => play_bots(port, "b{i}"))
 
   if exec.stop(server, :term, 10s) is not :exited(0) { panic("the server didn't stop cleanly") }
 }
