@@ -5,7 +5,7 @@ import ./command { MoveCount }
 import ./route
 import ./stance { Move, Stance, start }
 import ./turn { Turn }
-import ./wall { Wall }
+import ./wall { Spot, Wall }
 
 // `spare` is how many moves a bot bids beyond the shortest route that it can see.
 pub table Style | spare: u8 {
@@ -20,6 +20,9 @@ pub fn bid(face: Wall, climber: Climber, style: Style) -> MoveCount {
 
 // Climbs until it's at the top or has used its bid.
 pub fn take_turn(edit turn: Turn) {
+  claim turn.climb.is_at_top() or turn.climb.moves.size == turn.bid.moves
+  claim turn.bid == old turn.bid and identical(turn.climb.wall, old turn.climb.wall)
+
   var way = List<Move>()
   while not turn.is_over() {
     way = way_up(turn.climb, way)
@@ -48,4 +51,26 @@ fn leads_to_top(known: Wall, climber: Climber, from: Stance, moves: [Move]) -> B
 // Every move can be taken back, and a wall is never worse for having flaws left out.
 fn shortest_way(known: Wall, climber: Climber, from: Stance) -> List<Move> {
   route.search(known, climber, from) else panic("a wall that's dealt has a way up from anywhere")
+}
+
+// Two walls that look alike get the same bid, whatever their flaws.
+pub proof fn bid_ignores_flaws(a: Wall, b: Wall, climber: Climber, style: Style) {
+  require a.looks_like(b)
+  claim if bid(a, climber, style) returns one and bid(b, climber, style) returns other {
+    one == other
+  }
+
+  wall.is_same_wall(a.as_it_looks(), b.as_it_looks())
+}
+
+// Two climbs that have been the same so far go on the same way, whatever flaws haven't been felt.
+pub proof fn way_ignores_unfelt_flaws(a: Climb, b: Climb, planned: [Move]) {
+  require a.wall.looks_like(b.wall), a.climber == b.climber, a.stances == b.stances
+  require every spot: Spot {
+    if a.has_touched(spot) { a.wall.flaw(spot) == b.wall.flaw(spot) }
+  }
+
+  claim if way_up(a, planned) returns one and way_up(b, planned) returns other { one == other }
+
+  wall.is_same_wall(a.known_wall(), b.known_wall())
 }

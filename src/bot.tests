@@ -1,7 +1,6 @@
 import random { Rng }
 import ./samples { ladder, plain_distance }
 import ./turn { Bid }
-import ./wall { Spot }
 import ./setter
 
 fn played(face: Wall, climber: Climber, moves: MoveCount) -> Turn {

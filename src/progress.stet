@@ -14,7 +14,9 @@ spec fn Room.is_consistent(self) -> Bool {
   @counts_every_wall()
     and if @game is some(game) {
       game.round.stage is not :over and every entrant in game.round.entrants {
-        any player in @players { player.name == entrant.player }
+        any player in @players {
+          player.name == entrant.player and player.style == entrant.style
+        }
       }
     }
 }
@@ -62,28 +64,51 @@ spec fn Room.has_same_climbs(self, before: Game) -> Bool {
 // A game only ends before its last wall if a player would be left alone.
 spec fn Room.has_moved_on_from(self, earlier: Room, now: MonotonicTime) -> Bool {
   before = earlier.game else return false
-  @stages_left() < earlier.stages_left() and @keeps_entrants(before) and match @game {
-    some(game) => not game.is_at_stage_of(before)
-      and game.has_full_time(now)
-      and match game.round.stage {
-        :bidding => game.upcoming.size == before.upcoming.size - 1
-        :climbing(turn) =>
-          game.upcoming.size == before.upcoming.size and turn.climb.moves.is_empty()
-        :over => false
-      }
-    none => before.upcoming.is_empty() or @players.size < 2
-  }
+  @stages_left() < earlier.stages_left()
+    and @keeps_entrants(before)
+    and @has_bots_bids(before)
+    and match @game {
+      some(game) => not game.is_at_stage_of(before)
+        and game.has_full_time(now)
+        and match game.round.stage {
+          :bidding => game.upcoming.size == before.upcoming.size - 1
+          :climbing(turn) =>
+            game.upcoming.size == before.upcoming.size and turn.climb.moves.is_empty()
+          :over => false
+        }
+      none => before.upcoming.is_empty() or @players.size < 2
+    }
 }
 
 // The bids that are in line on the earlier game's wall, led by any that has been called since. A
 // bid that's lost, or whose turn is skipped, is missing from these.
-spec fn Room.line_since(self, before: Game) -> [Bid] {
+spec fn Room.whole_line_since(self, before: Game) -> [Bid] {
   game = @game else return []
   if game.upcoming.size != before.upcoming.size { return [] }
   if game.round.stage is :climbing(turn) and not game.is_at_stage_of(before) {
     [turn.bid] + game.round.waiting
   } else {
     game.round.waiting
+  }
+}
+
+// The same, without the bids that bots have added since, by the bidding's ending.
+spec fn Room.line_since(self, before: Game) -> [Bid] {
+  game = @game else return []
+  line = @whole_line_since(before)
+  if before.round.stage is :bidding and game.round.stage is not :bidding {
+    line.filter(bid => not game.round.is_bot(bid.player))
+  } else {
+    line
+  }
+}
+
+// If the earlier game was bidding, none of its bots that's still here sits that wall out.
+spec fn Room.has_bots_bids(self, before: Game) -> Bool {
+  before.round.stage is not :bidding or every entrant in before.round.entrants {
+    if entrant.style is not none and @names().has(entrant.player) {
+      any placed in @whole_line_since(before) { placed.player == entrant.player }
+    }
   }
 }
 
@@ -112,14 +137,26 @@ spec fn Room.has_recorded_turn(self, before: Game, added: [Move]) -> Bool {
   identical(round.finished, before.round.finished + [done])
     and done.bid == turn.bid
     and done.climb.moves == turn.climb.moves + added
+    and if added.is_empty() { done.climb.is_at_top() == turn.climb.is_at_top() }
+}
+
+// The same for a bot's turn, in which it has reached the top or used its bid.
+spec fn Room.has_recorded_whole_turn(self, before: Game) -> Bool {
+  :climbing(turn) = before.round.stage else return true
+  round = @round_since(before) else return @game is none
+  done = round.finished.last() else return false
+  identical(round.finished, before.round.finished + [done])
+    and done.bid == turn.bid
+    and (done.climb.is_at_top() or done.climb.moves.size == turn.bid.moves)
 }
 
 spec fn Game.has_full_time(self, now: MonotonicTime) -> Bool {
+  if @round.is_bots_turn() { return now + 1s <= @timer.deadline <= now + 2s }
   @timer.deadline == now + if @round.stage is :bidding { 5m } else { 4m }
 }
 
-// The bidding ends with its last bid. A turn ends when its climber drops, reaches the top, or makes
-// the last move that they bid.
+// The bidding ends with the last person's bid. A turn ends when its climber drops, reaches the top,
+// or makes the last move that they bid.
 spec fn action_ends_stage(round: Round, name: Name, action: Action) -> Bool {
   match round.stage {
     :bidding => action is :bid(_) and round.awaits_only(name)
@@ -140,6 +177,34 @@ spec fn leaving_ends_stage(round: Round, name: Name) -> Bool {
     :climbing(turn) => name == turn.bid.player
     :over => false
   }
+}
+
+// The same people and bots are here, in the same order.
+spec fn Room.has_seats_of(self, earlier: Room) -> Bool {
+  @names() == earlier.names()
+    and @players.size == earlier.players.size
+    and every i, player in @players { player.style == earlier.players[i].style }
+}
+
+spec fn Room.has_person(self, name: Name) -> Bool {
+  any player in @players { player.name == name and player.style is none }
+}
+
+spec fn Room.has_no_person_but(self, name: Name) -> Bool {
+  every player in @players { player.name == name or player.style is not none }
+}
+
+// All that's claimed of a game when someone leaves, and a person stays. Nobody else loses their
+// place in line.
+spec fn Room.follows_leaving(self, earlier: Room, name: Name, now: MonotonicTime) -> Bool {
+  before = earlier.game else return @game is none
+  if not earlier.is_settled() { return true }
+  @line_since(before) == before.round.waiting.filter(bid => bid.player != name)
+    and if leaving_ends_stage(before.round, name) {
+      @has_moved_on_from(earlier, now) and @has_recorded_turn(before, [])
+    } else {
+      @carries_on_from(earlier) and @has_same_climbs(before)
+    }
 }
 
 // All that's claimed of an action in a game that's under way.

@@ -56,6 +56,9 @@ pub type Room {
   claim @players.size <= max_players
   claim every i in 0..@players.size, j in 0..i { @players[i].name != @players[j].name }
 
+  // No bot outlasts the people in its room.
+  claim @players.is_empty() or any player in @players { player.style is none }
+
   // A score is the sum of what the player has earned on each wall since they joined.
   claim every player in @players {
     player.missed.size <= @played.size
@@ -74,8 +77,8 @@ pub type Room {
     }
   }
 
-  // Only these three can change a game that's under way, and each claims when it ends a stage.
-  claim every pub method except [act, leave, tick] {
+  // Only these four can change a game that's under way, and each claims when it ends a stage.
+  claim every pub method except [act, join, leave, tick] {
     if old @game is not none { identical(@game, old @game) }
   }
 
@@ -118,14 +121,40 @@ fn Room.tell_each(edit self, name: Name, own: Str, others: Str) {
 
 // In a full room, the newest bot gives up its seat.
 pub fn Room.join(edit self, name: Name, now: MonotonicTime) {
-  if @players.any(player => player.name == name) { fail JoinRefusal.name_taken }
-  if @players.size >= max_players {
-    newest = @players.last_where(player => player.style is not none) else fail JoinRefusal.room_full
-    @leave(newest.name, now)
+  // Only my name, or six other people, can keep me from a seat. No person loses theirs.
+  claim fails
+    == ((old self).names().has(name)
+      or ((old @players).size == 6 and every player in old @players { player.style is none }))
+  claim if fails { identical(self, old self) } else { @has_person(name) }
+  claim every player in old @players {
+    if player.style is none { @has_person(player.name) }
   }
 
+  claim if (old @players).find_last_where(player => player.style is not none) is some(newest)
+      and (old @players).size == max_players
+      and succeeds {
+    @follows_leaving(old self, (old @players)[newest].name, now)
+  } else {
+    identical(@game, old @game)
+  }
+
+  if @players.any(player => player.name == name) { fail JoinRefusal.name_taken }
+  if @players.size >= max_players {
+    newest =
+      @players.find_last_where(player => player.style is not none) else fail JoinRefusal.room_full
+    @leave(@players[newest].name, now)
+    prove @players.size == max_players - 1
+  }
+
+  spec seated = self
   @tell_everyone("{name} joins.")
   @players.push(Player { name, missed: @played })
+  prove if (old self).is_settled() and old @game is some(before) {
+    every entrant in before.round.entrants {
+      entrant.player != name and @names().has(entrant.player) == seated.names().has(entrant.player)
+    }
+  }
+
   @tell(name, "Welcome, {name}. Here: {@names().join(", ")}.")
   if @game is none {
     @tell(name, "Once there are {min_players} to {max_players} of you, anyone can type: start")
@@ -153,18 +182,19 @@ pub fn Room.remove_bot(edit self, name: Name, bot_name: Name, now: MonotonicTime
 }
 
 pub fn Room.leave(edit self, name: Name, now: MonotonicTime) {
-  claim every player in @players { player.name != name }
-  claim if (old self).is_settled() and old @game is some(before) {
-    if leaving_ends_stage(before.round, name) {
-      @has_moved_on_from(old self, now) and @has_recorded_turn(before, [])
-    } else {
-      @carries_on_from(old self) and @has_same_climbs(before)
-    }
+  claim every player in @players { player.name != name and (old self).names().has(player.name) }
+  claim every player in old @players {
+    if player.style is none and player.name != name { @has_person(player.name) }
   }
 
-  // Nobody else loses their place in line.
-  claim if (old self).is_settled() and old @game is some(before) {
-    @line_since(before) == before.round.waiting.filter(bid => bid.player != name)
+  claim if (old self).names().has(name) and not @players.is_empty() {
+    @players.size == (old @players).size - 1
+  }
+
+  claim if (old self).has_no_person_but(name) {
+    @players.is_empty() and @game is none
+  } else {
+    @follows_leaving(old self, name, now)
   }
 
   // The last person takes the bots and the game with them.
@@ -177,6 +207,17 @@ pub fn Room.leave(edit self, name: Name, now: MonotonicTime) {
   @tell_everyone("{name} leaves.")
   edit game = @game else return
   game.round.withdraw(name)
+  prove if (old self).is_settled() { @is_consistent() }
+  prove if (old self).is_settled() and old @game is some(before) and @game is some(mid) {
+    every entrant in mid.round.entrants {
+      mid.round.is_bot(entrant.player) == before.round.is_bot(entrant.player)
+    }
+  }
+
+  prove if (old self).is_settled() and old @game is some(before) and @game is some(mid) {
+    mid.round.has_nothing_to_wait_for() == leaving_ends_stage(before.round, name)
+  }
+
   @advance_if_done(now)
 }
 
@@ -211,7 +252,9 @@ fn Room.begin_round(edit self, deals: [Deal], now: MonotonicTime) {
     and game.round.stage is :bidding
     and game.round.waiting.is_empty()
     and game.round.entrants.size == @players.size
-    and (every i, entrant in game.round.entrants { entrant.player == @players[i].name })
+    and (every i, entrant in game.round.entrants {
+      entrant.player == @players[i].name and entrant.style == @players[i].style
+    })
     and game.upcoming.size == deals.size - 1
     and game.has_full_time(now)
 
@@ -312,7 +355,12 @@ pub fn Room.is_due(self, now: MonotonicTime) -> Bool {
 pub fn Room.tick(edit self, now: MonotonicTime) {
   claim if (old self).is_settled() and old @game is some(before) {
     if now >= before.timer.deadline {
-      @has_moved_on_from(old self, now) and @has_recorded_turn(before, [])
+      @has_moved_on_from(old self, now)
+        and if before.round.is_bots_turn() {
+          @has_recorded_whole_turn(before)
+        } else {
+          @has_recorded_turn(before, [])
+        }
     } else {
       @carries_on_from(old self) and @has_same_climbs(before)
     }
@@ -343,7 +391,7 @@ fn Room.advance_if_done(edit self, now: MonotonicTime) {
       }
   }
 
-  claim @names() == (old self).names()
+  claim @has_seats_of(old self)
 
   if @round().is_stage_done() { @advance(now) }
 }
@@ -355,11 +403,7 @@ fn Room.advance(edit self, now: MonotonicTime) {
     @line_since(before) == before.round.waiting and @has_recorded_turn(before, [])
   }
 
-  claim @names() == (old self).names()
-
-  if @game is some(game) {
-    proof round.line_is_short(game.round)
-  }
+  claim @has_seats_of(old self)
 
   match @round().stage {
     :bidding => {
@@ -368,6 +412,10 @@ fn Room.advance(edit self, now: MonotonicTime) {
     }
     :climbing(turn) => @tell_everyone("{turn.bid.player} is off the wall.")
     :over => panic("a round that's over is replaced at once")
+  }
+
+  if @game is some(game) {
+    proof round.line_is_short(game.round)
   }
 
   @round().advance()
@@ -384,7 +432,7 @@ fn Room.advance(edit self, now: MonotonicTime) {
 fn Room.finish_round(edit self, now: MonotonicTime) {
   proved require @game is some(game) and game.round.stage is :over
   claim if (old self).counts_every_wall() { @is_settled() }
-  claim @names() == (old self).names()
+  claim @has_seats_of(old self)
   claim old @game is some(finished) and @has_told_results(finished.round)
   claim old @game is some(before) and match @game {
     some(game) => game.round.stage is :bidding
@@ -434,7 +482,7 @@ fn scores(players: [Player]) -> Text {
 fn Room.finish_game(edit self) {
   claim (old @notices).is_prefix_of(@notices)
   claim every player in @players { player.points == 0 }
-  claim @names() == (old self).names() and @played.is_empty() and identical(@game, old @game)
+  claim @has_seats_of(old self) and @played.is_empty() and identical(@game, old @game)
 
   verdict = match winners(@players) {
     [] => "The wall wins."

@@ -174,6 +174,31 @@ pub fn Round.bid(edit self, player: Name, moves: MoveCount) fails Refusal {
 
 // Makes every bot's bid, in seat order, as the bidding ends. Returns their names.
 pub fn Round.bid_for_bots(edit self) -> List<Name> {
+  require @stage is :bidding, @waiting.all(bid => not @is_bot(bid.player))
+  claim identical(self, Round { ..old self, waiting: @waiting })
+  claim @waiting.filter(bid => not @is_bot(bid.player)) == old @waiting
+  claim every entrant in @entrants {
+    if entrant.style is not none { @has_bid(entrant.player) }
+  }
+
+  // A bot's bid comes from the wall, its climber and its style, and from nobody's bid or plan.
+  claim every placed in @waiting {
+    if @is_bot(placed.player) {
+      any entrant in @entrants {
+        entrant.player == placed.player
+          and entrant.style is some(style)
+          and placed.moves == bot.bid(@wall, entrant.climber, style)
+      }
+    }
+  }
+
+  // No bot goes ahead of a person who bid the same.
+  claim every i in 0..@waiting.size, j in 0..i {
+    if @is_bot(@waiting[j].player) and not @is_bot(@waiting[i].player) {
+      @waiting[j].moves < @waiting[i].moves
+    }
+  }
+
   var bidders = List<Name>()
   for entrant in copy @entrants {
     style = entrant.style else continue
@@ -272,6 +297,11 @@ pub fn Round.make(edit self, player: Name, move: Move) {
 // Makes all the moves of the bot whose turn it is.
 pub fn Round.climb_for_bot(edit self) {
   require @is_bots_turn()
+  claim old @stage is :climbing(before)
+    and @stage is :climbing(current)
+    and current.bid == before.bid
+    and current.is_over()
+  claim identical(self, Round { ..old self, stage: @stage })
 
   if edit @stage is :climbing(current) { bot.take_turn(edit current) }
 }
