@@ -201,6 +201,8 @@ pub fn Round.bid_for_bots(edit self) -> List<Name> {
 
   var bidders = List<Name>()
   for entrant in copy @entrants {
+    invariant @waiting.filter(bid => not @is_bot(bid.player)) == old @waiting
+
     style = entrant.style else continue
     @bid(entrant.player, bot.bid(@wall, entrant.climber, style)) catch _ {
       panic("a bot only bids as the bidding ends")
