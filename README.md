@@ -2,7 +2,7 @@
 
 A climbing game for two to six players, served over TCP. Everyone studies a wall and secretly bids
 how few moves it will take. The boldest climbs first, a hand or a foot at a time, and finds out
-which holds are worse than they look. Rivals see only the chalk.
+which holds are worse than they look. Rivals see only the chalk, and any of them can be a bot.
 
 ## Running it
 
@@ -11,9 +11,16 @@ which holds are worse than they look. Rivals see only the chalk.
 
 Add `--seed 1` to give every game the same walls. Nothing is saved, and there are no passwords.
 
+Two limits to know of before you open it to strangers:
+- **Anyone may take a seat, or several,** in any room whose name they know. So a player can find the
+  flaws with a second connection, and someone who never bids makes each bidding last its 5 minutes.
+- **There's no quota on starting games.** Addresses take turns at having walls set, so a flood of
+  `start`s delays the games of everyone who shares that address, as behind a proxy.
+
 ## Playing
 Each player connects with a line-by-line client, such as `nc 127.0.0.1 7411`, and types
-`join NAME`, or `join NAME ROOM` for a separate game. Then anyone types `start`.
+`join NAME`, or `join NAME ROOM` for a separate game. Then anyone types `start`. If you're
+alone, type `bot` first.
 
     You are the gecko (reach 160 cm, strength 150%).
     bob is the heron (reach 220 cm, strength 80%).
@@ -39,6 +46,7 @@ Each player connects with a line-by-line client, such as `nc 127.0.0.1 7411`, an
 | `bid 16` | Bid that many moves to get a hand to the top hold. You have 5 minutes |
 | `lh c4` | Move a limb (`lh`, `rh`, `lf` or `rf`) on your turn, which lasts 4 minutes |
 | `drop` | Give up your turn |
+| `bot`, `unbot bot1` | Add a rival that the server plays, or remove one between games |
 | `look`, `help`, `quit` | See the wall, read the rules, or leave |
 
 A move takes one limb to a free hold. Every two limbs have to stay within your reach (the grid is
@@ -49,6 +57,20 @@ wall is finished, everyone sees all of its flaws, even the grease under the chal
 A kept bid scores 10, less 1 for each move that it's over your climber's shortest route, and at
 least 1. If chalk opens a shorter route, each move under earns 1 more. The first on the wall gets 3
 more for keeping theirs. The most points after three walls win.
+
+## Bots
+`bot bold`, `bot steady` or `bot wary` gives the next seat to a bot, and plain `bot` is steady. It's
+dealt a climber, leaves chalk, scores and can win, as you do. It knows only what you would in its seat.
+
+Bots bid after the people, so you win a tie. Each bids its shortest route as the wall looks, plus 0 if
+it's bold, 2 if steady and 4 if wary. It takes the shortest way that it knows of, finds flaws by
+touching them, and never drops. Its turn takes 1 to 3 seconds.
+
+Bots stay from one game to the next, and go with the room's last person. If a person joins a full
+room, the newest bot gives up its seat, even during a game.
+
+Bots think on the core that serves players, for about a millisecond a turn. Measured by hand, turns
+kept their time with bots climbing in 1,000 rooms at once, and took up to 7 seconds with 3,000.
 
 ## What's proved, checked and tested
 The proofs are about one room, and about calls that return. Nothing proves that the code can't panic.
@@ -63,9 +85,9 @@ That a game's very last turn is recorded and scored is only tested.
 - **Bids.** A player who's dealt in gets one bid while the bidding is open, and then one turn unless
   they leave. Turns go from the lowest bid to the highest, and the earlier of two equal bids goes first.
 - **Turns.** A turn ends exactly when its climber reaches the top, makes the last move of their bid,
-  drops or leaves, or the timer finds that its 4 minutes are up. The bidding ends exactly when
-  everyone who's left has bid, or the timer finds that its 5 minutes are up. The bid or move that
-  ends one is counted.
+  drops or leaves, or the timer finds that its time is up: 4 minutes, or 1 to 2 seconds for a bot.
+  The bidding ends exactly when every person who's left has bid, or the timer finds that its 5
+  minutes are up. The bid or move that ends one is counted. The last person to leave ends the game.
 - **No stalling.** A game only waits for someone who's in the room and has something to do. Nothing
   moves a deadline, and a game has at most 21 biddings and turns. That the server runs each room's
   timer every second is only tested.
@@ -80,7 +102,14 @@ That a game's very last turn is recorded and scored is only tested.
 - **Secrets.** A wall's briefing, a look, a rehearsal, the report of your move, and the reason that
   the wall refuses one, are the same whatever the others have bid, rehearsed or climbed to leave
   that chalk, and whatever flaws you haven't felt. Unless it ends the bidding or a turn, all that
-  the others hear of what you do in a game is that you've bid.
+  the others hear when you look, rehearse, bid or move is that you've bid.
+- **Bots.** The rules above hold for bots as for people. Only your name being taken, or six other
+  people, can keep you from a seat, and a room never has bots without a person. A bot bids on every
+  wall that it's dealt, unless it leaves, and the bots' bids go behind any person's equal one. When
+  the timer ends its turn, it has reached the top or used its bid.
+- **What a bot knows.** The bid that it works out depends only on its climber, its style and how the
+  wall looks. Each time that it picks its way, the choice is the same whatever flaws it hasn't felt.
+  That its whole turn is made of just those choices is only tested.
 
 **Checked on every wall:** a route for each of the six climbers is found and replayed under the rule
 for moves. It's proved that no wall is dealt without them. That the search soon finds such a wall,
@@ -93,8 +122,11 @@ and that its routes are the shortest, is only tested.
 - What's announced of the bids, the clock, the results and the scores. src/referee.tests checks that
   against a plain model, in drawn games where six seats are taken, left and taken again, and that
   the scores add up to the points that are announced.
+- That a bot's bid is the right number, and that each of its moves is on a shortest way. Its name,
+  `unbot`, the order of equal bids among bots, and what's said and how long passes during its turn.
+  The referee's games and the twin games have bots too, and test/full_games.stet times their turns.
 - That a command is answered with the right one of the proved texts, on just that player's
-  connection; who gets which climber; taking and leaving a seat; reading commands; and the limits
+  connection; who gets which climber; what's said on taking and leaving a seat; reading commands; and the limits
   on connections.
 
 Nothing checks whether the time that a reply takes gives a secret away.
