@@ -49,17 +49,15 @@ None.
   reading nothing for a minute once its buffers are full.
 
 ## Other rules for bots
-- A bot takes the next seat, under the first of bot1, bot2 and so on that's free in the room. It
-  stays from one game to the next, and `unbot` only works between games.
-- A person who joins a full room takes the seat of the bot that was added last, whatever its number,
-  unless their name is taken. The bot leaves first, as a person would. So if that ends a wall, the
-  next is dealt before the person sits down, and they watch it.
-- When a room's last person goes, its bots and its game go too. A watcher counts as a person.
-- A bot bids its climber's shortest route as the wall looks, plus 0 if it's bold, 2 if steady and 4
-  if wary. Bots bid in seat order, once every person who was dealt in has bid or left, or the time
-  is up. So a person wins a tie with a bot, and a bot never sits out a wall that it was dealt.
-- Each of a bot's moves is on a shortest way to the top, given the flaws that it has felt on this
-  turn. It never drops, and the same seed and commands give the same game.
-- A bot's turn ends 1 to 3 seconds after it begins, with no warning and no "Time's up." It makes all
-  of its moves then, so one that loses its seat on the wall chalks only the starting handholds.
+- A bot is named the first of bot1, bot2 and so on that's free in the room.
+- The newest bot is the one that was added last, whatever its number. It gives up its seat unless
+  the person's name is taken, even by that bot. It leaves first, as a person would. So if that ends
+  a wall, the next is dealt before the person sits down, and they watch it.
+- A watcher counts as a person, so the bots and the game go on while one is left.
+- Bots bid in seat order, once every person who was dealt in has bid or left, or the time is up. So
+  a bot never sits out a wall that it was dealt.
+- A bot remembers only the flaws that it has felt on this turn. The same seed and commands give the
+  same game.
+- A bot's turn ends with no warning and no "Time's up." It makes all of its moves then, so one that
+  loses its seat on the wall chalks only the starting handholds.
 - Someone who's alone is pointed to `bot`, on joining and when `start` is refused.

@@ -126,7 +126,7 @@ and that its routes are the shortest, is only tested.
   `unbot`, the order of equal bids among bots, and what's said and how long passes during its turn.
   The referee's games and the twin games have bots too, and test/full_games.stet times their turns.
 - That a command is answered with the right one of the proved texts, on just that player's
-  connection; who gets which climber; what's said on taking and leaving a seat; reading commands; and the limits
-  on connections.
+  connection; who gets which climber; what's said on taking and leaving a seat; reading commands;
+  and the limits on connections.
 
 Nothing checks whether the time that a reply takes gives a secret away.
