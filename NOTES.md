@@ -1,7 +1,10 @@
 # Notes
 
 ## Open questions
-None.
+- **Is `who` right during the bidding?** Its ticket lists every bid in climbing order "at any time",
+  but both the numbers and that order would break rule 4, so the rule wins. Until the bidding is
+  over, I see only my own number, and someone else's line ends "has bid, waiting." Those who have
+  bid still come first, but in seat order.
 
 ## Rules that must always hold
 1. My climber can get to the top of every wall that I'm given, whoever climbed before me.
@@ -20,6 +23,8 @@ None.
     flaws it hasn't felt, and whatever anyone else has bid or rehearsed.
 13. A bot plays by my rules for moves, chalk, secrets, order and points.
 14. A bot never keeps me from a seat or holds up my game, and none outlasts the people in its room.
+15. Asking `who` changes nothing. It costs me no move, gains me no time, and nobody else hears of it.
+16. Every bid and score that `who` shows is the one that the game goes by.
 
 ## Other rules
 - Each climber may have a route of their own. No one list of moves has to suit them all.
@@ -46,7 +51,7 @@ None.
 - Names are 1 to 16 of a-z, 0-9, - and _. Case doesn't matter, in names or in commands.
 - A mistyped line gets a hint. A connection is closed for a line of over 256 bytes, for 5 minutes
   of silence without a seat or an hour with one, for falling 64 KB behind in reading, or for
-  reading nothing for a minute once its buffers are full.
+  reading nothing for a minute once its buffers are full. Like any line, `who` ends a silence.
 
 ## Other rules for bots
 - A bot is named the first of bot1, bot2 and so on that's free in the room.
