@@ -24,6 +24,7 @@ pub type Command =
   | remove_bot(Name)
   | start
   | act(Action)
+  | who
   | help
   | quit
 
@@ -42,6 +43,7 @@ pub fn parse(line: [u8]) -> Command? {
     ["undo"] => :act(:undo)
     ["bid", moves] => :act(:bid(try MoveCount.of(try moves.to_int())))
     ["drop"] => :act(:drop)
+    ["who"] => :who
     ["help"] => :help
     ["quit"] => :quit
     [limb, spot] => :act(:move(try parse_move(limb, spot)))
@@ -61,6 +63,8 @@ expect parse(each("bot", "bot steady")) == :add_bot(:steady)
 expect parse("Bot BOLD") == :add_bot(:bold)
 expect parse(each("bot shy", "bot c4", "bot bold wary", "unbot", "unbot a\u{1b}b")) is none
 expect parse("unbot Bot2") == :remove_bot("bot2")
+expect parse(each("who", " WHO ")) == :who
+expect parse(each("who ann", "who c4")) is none
 expect parse("bid 12") == :act(:bid(12))
 expect parse(each("bid", "bid 0", "bid -3", "bid 100", "bid 99999999999999999999")) is none
 expect parse(each("", "join", "join a b c", "join a\u{1b}b", "join abcdefghijklmnopq")) is none

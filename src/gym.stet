@@ -82,6 +82,11 @@ pub fn Gym.act(edit self, edit tx: Tx, seat: Seat, action: Action, now: Monotoni
   @deliver(edit tx, seat.room)
 }
 
+pub fn Gym.tell_standings(edit self, edit tx: Tx, seat: Seat) {
+  @rooms.at_to_edit(seat.room).tell_standings(seat.player)
+  @deliver(edit tx, seat.room)
+}
+
 pub fn Gym.due_rooms(self, now: MonotonicTime) -> List<Name> {
   @rooms.keys_where((_, each) => each.is_due(now))
 }

@@ -31,6 +31,7 @@ pub fn text() -> Text {
       unbot NAME        remove a bot, between games
       start             begin a game for everyone in the room
       look              show the wall
+      who               show who's here, with their scores and bids
       try lh c5         rehearse a move from the ground, as the holds look
       undo              take back the last move that you rehearsed
       bid N             bid 1 to {max_bid} moves, once for each wall

@@ -1,8 +1,9 @@
 // A room of players, the game that they play, and what each of them is told.
-part progress
+part progress, standings
 
 import ./bot { Style }
-import ./command { Action, Name }
+import ./climber { Climber }
+import ./command { Action, MoveCount, Name }
 import ./plan { PlanTooLong }
 import ./report
 import ./round { Entrant, Refusal, Round }

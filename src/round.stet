@@ -140,6 +140,13 @@ pub fn Round.undecided(self) -> List<Name> {
   @entrants.map(entrant => entrant.player).filter(name => @waiting.all(bid => bid.player != name))
 }
 
+// This wall's bids in climbing order, including those of anyone who climbed and then left.
+pub fn Round.bids(self) -> List<Bid> {
+  var bids = @finished.map(done => done.bid)
+  if @stage is :climbing(current) { bids.push(current.bid) }
+  bids + @waiting
+}
+
 // Of two equal bids, the earlier one climbs first.
 pub fn Round.bid(edit self, player: Name, moves: MoveCount) fails Refusal {
   claim succeeds

@@ -95,6 +95,7 @@ fn play(edit connection: listener.Connection, seat: Seat, seed: u64?) {
           (state, tx) => state.act(edit tx, seat, action, Clock.monotonic()),
         )
       }
+      some(:who) => shared_state.change(Shared, (state, tx) => state.tell_standings(edit tx, seat))
       some(:help) => connection.send("{help.text()}\n")
       some(:quit) => return connection.send("Bye.\n")
       none => connection.send("That isn't a command. For a list, type: help\n")
