@@ -4,7 +4,7 @@ import ./bot { Style }
 import ./climb { Climb }
 import ./climber { Climber }
 import ./command { Action, Name }
-import ./room { Room }
+import ./room { Notice, Room }
 import ./samples { allowed_moves, any_move }
 import ./setter { Deal }
 import ./turn { Bid, Turn }
@@ -199,6 +199,59 @@ fn Referee.tick(edit self, now: MonotonicTime) {
   }
 }
 
+fn Referee.title(self, name: Name) -> Text {
+  if @bots.get(name) is some(style) { "{name} ({style.name} bot)" } else { "{name}" }
+}
+
+// What's said of each bidder who's still here, in the order that `who` lists them.
+fn Referee.bidders(self, asker: Name) -> Map<Name, Text> {
+  var bidders = Map<Name, Text>()
+  if @turn is some(turn) {
+    for done in @finished { bidders[done.name] = "bid {done.bid}, off the wall" }
+    bidders[turn.name] = "bid {turn.bid}, on the wall"
+    for (name, bid) in @bids.sorted_by(each => each.1) { bidders[name] = "bid {bid}, waiting" }
+  } else {
+    for name in @scores.keys() {
+      (_, bid) = @bids.first_where(each => each.0 == name) else continue
+      bidders[name] = if name == asker { "bid {bid}, waiting" } else { "has bid, waiting" }
+    }
+  }
+
+  bidders.filter((name, _) => @dealt.has(name))
+}
+
+fn Referee.who(self, asker: Name) -> List<Text> {
+  if @number == 0 {
+    return ["No game is under way."] + @scores.keys().map(name => @title(name))
+  }
+
+  var states = @bidders(asker), lines: List<Text> = ["Wall {@number} of 3."]
+  no_bid = if @turn is none { "yet to bid" } else { "sitting out" }
+  for name in @scores.keys() {
+    if not states.has(name) {
+      states[name] = if @dealt.has(name) { no_bid } else { "watching" }
+    }
+  }
+
+  for name, state in states {
+    climber = if @dealt.get(name) is some(dealt) { ", the {dealt.name}" } else { "" }
+    score = @scores.get(name) else panic("not here")
+    points = if score == 1 { "1 point" } else { "{score} points" }
+    lines.push("{@title(name)}{climber}: {points}, {state}.")
+  }
+
+  lines
+}
+
+// Everyone asks `who`. The referee takes no note of that, so the game has to go on as if nobody
+// had.
+fn Referee.check_who(self, edit room: Room) {
+  for name in @people() {
+    room.tell_standings(name)
+    expect room.take_notices() == [Notice { to: name, text: @who(name).join("\n") }]
+  }
+}
+
 const announcements: List<Text> = [
   "=== Wall", "The bids:", "Nobody bid.", "is off the wall.", " a bid of ", "Scores:", "Game over.",
   "seconds left.", "Time's up.",
@@ -236,6 +289,7 @@ fn Referee.check(edit self, edit room: Room, newcomer: Name? = none) {
 
   @said = []
   expect (room.start_refusal() == "A game is already under way.") == (@number > 0)
+  @check_who(edit room)
 }
 
 // Usually this helps the game along, so that bids are kept. Otherwise it's anything, by anyone.

@@ -61,10 +61,11 @@ fn probe(face: Wall, edit rng: Rng) -> Action {
   }
 }
 
-// Someone who isn't `busy` pries, in both rooms.
+// Someone who isn't `busy` pries and asks `who`, in both rooms.
 fn Twins.pry(edit self, face: Wall, busy: Name?, edit rng: Rng) {
-  others = @names.filter(name => name != busy)
-  if rng.choice(others) is some(name) { @act(name, probe(face, edit rng)) }
+  name = rng.choice(@names.filter(each => each != busy)) else return
+  @act(name, probe(face, edit rng))
+  for edit each in @rooms { each.tell_standings(name) }
 }
 
 fn any_bid(edit rng: Rng) -> MoveCount {
