@@ -103,6 +103,7 @@ fn play_bots(port: net.Port, room: Str) {
   for _ in 1..seats {
     began = Clock.monotonic()
     ask(edit player, "undo", "Rehearsed")
+    ask(edit player, "who", "0 points, bid 99, waiting.")
     _ = read_to(edit player, "is off the wall")
     if not (1s <= Clock.monotonic() - began <= 3s) { panic("a bot's turn didn't keep time") }
   }
