@@ -46,6 +46,7 @@ alone, type `bot` first.
 | `bid 16` | Bid that many moves to get a hand to the top hold. You have 5 minutes |
 | `lh c4` | Move a limb (`lh`, `rh`, `lf` or `rf`) on your turn, which lasts 4 minutes |
 | `drop` | Give up your turn |
+| `who` | See who's here, with their scores and bids. Only you get the answer |
 | `bot`, `unbot bot1` | Add a rival that the server plays, or remove one between games |
 | `look`, `help`, `quit` | See the wall, read the rules, or leave |
 
@@ -57,6 +58,19 @@ wall is finished, everyone sees all of its flaws, even the grease under the chal
 A kept bid scores 10, less 1 for each move that it's over your climber's shortest route, and at
 least 1. If chalk opens a shorter route, each move under earns 1 more. The first on the wall gets 3
 more for keeping theirs. The most points after three walls win.
+
+`who` costs no move and doesn't stop the clock. It gives the scores from the finished walls, with
+the bidders first, in climbing order. Between games, it gives just the names.
+
+    Wall 2 of 3.
+    bot1 (steady bot), the ibex: 11 points, bid 9, off the wall.
+    ann, the marten: 1 point, bid 12, on the wall.
+    bob, the gibbon: 0 points, bid 15, waiting.
+    cat, the gecko: 8 points, sitting out.
+    dan: 0 points, watching.
+
+Until the bidding is over, you see only your own bid. Anyone else "has bid, waiting" or is "yet to
+bid", and the bidders are in seat order.
 
 ## Bots
 `bot bold`, `bot steady` or `bot wary` gives the next seat to a bot, and plain `bot` is steady. It's
@@ -103,6 +117,10 @@ That a game's very last turn is recorded and scored is only tested.
   the wall refuses one, are the same whatever the others have bid, rehearsed or climbed to leave
   that chalk, and whatever flaws you haven't felt. Unless it ends the bidding or a turn, all that
   the others hear when you look, rehearse, bid or move is that you've bid.
+- **Who.** Asking changes nothing in the room, and it answers only you. The answer is made from a
+  list of everyone who's there, with the score, climber, bid and state that the game has for them.
+  It's the same whatever anyone has rehearsed or climbed on this wall and whatever its flaws, and
+  until the bidding is over, whatever the others have bid. Its order and wording are only tested.
 - **Bots.** The rules above hold for bots as for people. Only your name being taken, or six other
   people, can keep you from a seat, and a room never has bots without a person. A bot bids on every
   wall that it's dealt, unless it leaves, and the bots' bids go behind any person's equal one. When
@@ -119,9 +137,9 @@ and that its routes are the shortest, is only tested.
 - That the rest of what's said keeps the secrets too, such as the words of a refusal, what's
   announced when a turn ends, and the results. src/twins.tests plays drawn pairs of games that differ
   in a bid, a climb or the flaws, and compares all that each rival and watcher is told.
-- What's announced of the bids, the clock, the results and the scores. src/referee.tests checks that
-  against a plain model, in drawn games where six seats are taken, left and taken again, and that
-  the scores add up to the points that are announced.
+- What's announced of the bids, the clock, the results and the scores, and the text of `who`.
+  src/referee.tests checks that against a plain model, in drawn games where six seats are taken,
+  left and taken again, and that the scores add up to the points that are announced.
 - That a bot's bid is the right number, and that each of its moves is on a shortest way. Its name,
   `unbot`, the order of equal bids among bots, and what's said and how long passes during its turn.
   The referee's games and the twin games have bots too, and test/full_games.stet times their turns.
