@@ -87,8 +87,8 @@ Bots think on the core that serves players, for about a millisecond a turn. Meas
 kept their time with bots climbing in 1,000 rooms at once, and took up to 7 seconds with 3,000.
 
 ## What's proved, checked and tested
-The proofs are about one room, and about calls that return. Nothing proves that the code can't panic.
-That a game's very last turn is recorded and scored is only tested.
+The proofs cover the game within one room, and not the connections to it. Nothing proves that the
+code can't crash or hang. That a game's very last turn is recorded and scored is only tested.
 
 **Proved**
 - **Moves.** A move is accepted exactly when it's that player's turn and the rule above allows it,
@@ -100,8 +100,9 @@ That a game's very last turn is recorded and scored is only tested.
   they leave. Turns go from the lowest bid to the highest, and the earlier of two equal bids goes first.
 - **Turns.** A turn ends exactly when its climber reaches the top, makes the last move of their bid,
   drops or leaves, or the timer finds that its time is up: 4 minutes, or 1 to 2 seconds for a bot.
-  The bidding ends exactly when every person who's left has bid, or the timer finds that its 5
-  minutes are up. The bid or move that ends one is counted. The last person to leave ends the game.
+  The bidding ends exactly when every person who was dealt in has bid or left, or the timer finds
+  that its 5 minutes are up. The last bid and the last move both count. The game ends if every
+  person leaves.
 - **No stalling.** A game only waits for someone who's in the room and has something to do. Nothing
   moves a deadline, and a game has at most 21 biddings and turns. That the server runs each room's
   timer every second is only tested.
@@ -113,25 +114,26 @@ That a game's very last turn is recorded and scored is only tested.
   you've felt if it's your turn, and none otherwise. A rehearsal marks none. When a wall is finished,
   the room writes each player and watcher a picture with every flaw that it was set with, no other,
   and all of its chalk. The limbs, the labels and the key are only tested.
-- **Secrets.** A wall's briefing, a look, a rehearsal, the report of your move, and the reason that
-  the wall refuses one, are the same whatever the others have bid, rehearsed or climbed to leave
-  that chalk, and whatever flaws you haven't felt. Unless it ends the bidding or a turn, all that
-  the others hear when you look, rehearse, bid or move is that you've bid.
-- **Who.** Asking changes nothing in the room, and it answers only you. The answer is made from a
-  list of everyone who's there, with the score, climber, bid and state that the game has for them.
-  It's the same whatever anyone has rehearsed or climbed on this wall and whatever its flaws, and
-  until the bidding is over, whatever the others have bid. Its order and wording are only tested.
+- **Secrets.** These are the size of the others' bids, their rehearsals, their moves apart from the
+  chalk, and the flaws that you haven't felt. None is given away by a new wall, `look`, the picture
+  of your rehearsal, the report of your move, or the reason that a move on your turn is refused.
+  That a refused `try` gives none away is only tested. When you look, rehearse, bid or move, the
+  others hear only that you've bid, unless that ends the bidding or your turn.
+- **Who.** Asking changes nothing in the room, and only you are answered. The answer gives away no
+  rehearsal, move or flaw, and nobody else's bid until the bidding is over. It looks up the right
+  score, climber, bid and state for everyone there. That it then prints those correctly, and in the
+  right order, is only tested.
 - **Bots.** The rules above hold for bots as for people. Only your name being taken, or six other
   people, can keep you from a seat, and a room never has bots without a person. A bot bids on every
   wall that it's dealt, unless it leaves, and the bots' bids go behind any person's equal one. When
   the timer ends its turn, it has reached the top or used its bid.
-- **What a bot knows.** The bid that it works out depends only on its climber, its style and how the
-  wall looks. Each time that it picks its way, the choice is the same whatever flaws it hasn't felt.
-  That its whole turn is made of just those choices is only tested.
+- **What a bot knows.** Its bid depends only on its climber, its style and how the wall looks. The
+  route that it plans doesn't depend on flaws that it hasn't felt. That it climbs by those plans
+  alone is only tested.
 
 **Checked on every wall:** a route for each of the six climbers is found and replayed under the rule
 for moves. It's proved that no wall is dealt without them. That the search soon finds such a wall,
-and that its routes are the shortest, is only tested.
+and that the routes which bids are scored against are the shortest, is only tested.
 
 **Only tested**
 - That the rest of what's said keeps the secrets too, such as the words of a refusal, what's
