@@ -1,10 +1,7 @@
 # Notes
 
 ## Open questions
-- **Is `who` right during the bidding?** Its ticket lists every bid in climbing order "at any time",
-  but both the numbers and that order would break rule 4, so the rule wins. Until the bidding is
-  over, I see only my own number, and someone else's line ends "has bid, waiting." Those who have
-  bid still come first, but in seat order.
+None.
 
 ## Rules that must always hold
 1. My climber can get to the top of every wall that I'm given, whoever climbed before me.
@@ -29,6 +26,7 @@
 ## Other rules
 - Each climber may have a route of their own. No one list of moves has to suit them all.
 - A bid is final, and from 1 to 99. Of two equal bids, the earlier climbs first.
+- The first on the wall is whoever has the first turn, even if they make no move.
 - Someone who doesn't bid in time sits that wall out. Everyone is warned 30 seconds before the
   bidding or a turn ends, and either may run up to a second over.
 - Nobody falls, and a bad hold costs moves. A climber feels it on touching it, and a move that the

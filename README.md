@@ -14,6 +14,9 @@ Add `--seed 1` to give every game the same walls. Nothing is saved, and there ar
 Two limits to know of before you open it to strangers:
 - **Anyone may take a seat, or several,** in any room whose name they know. So a player can find the
   flaws with a second connection, and someone who never bids makes each bidding last its 5 minutes.
+  A stranger can clear out your bots by joining until each has given up its seat, which it doesn't
+  get back. They can also deny you the 3 points for being first on the wall, by bidding 1 and making
+  no move.
 - **There's no quota on starting games.** Addresses take turns at having walls set, so a flood of
   `start`s delays the games of everyone who shares that address, as behind a proxy.
 
