@@ -3,11 +3,10 @@
 // With a fixed seed, every game has the same walls. A first room gives up on each wall, and is told
 // the shortest routes. The other rooms then bid those exactly, and every bid has to be kept.
 // Last, many people each play a wall against five bots, whose turns have to keep time.
-import exec
 import net
-import settings
 import tasks
 import server/listener { Connection }
+import ./client { ask, read_to, with_server }
 
 const room_count = 40
 const bot_room_count = 100
@@ -16,19 +15,6 @@ const walls = 3
 
 // The moves for each seat.
 type Routes = List<List<Text>>
-
-// Skips to the next line that contains the text.
-fn read_to(edit player: Connection, text: Str) -> Text {
-  loop {
-    line = player.read_line(1000).utf8_lossy()
-    if line.contains(text) { return line }
-  }
-}
-
-fn ask(edit player: Connection, line: Str, answer: Str) {
-  player.send("{line}\n")
-  _ = read_to(edit player, answer)
-}
 
 fn with_game<R: Owned, E>(
   port: net.Port,
@@ -112,20 +98,13 @@ fn play_bots(port: net.Port, room: Str) {
 }
 
 fn main() {
-  program = Env.get("PROGRAM") else panic("PROGRAM isn't set")
-  port = settings.port("PORT") else panic("PORT isn't set")
-  command = exec.any_program(program, ["--listen", "127.0.0.1:{port}", "--seed", "2"])
-  :started(server) = exec.start(command, exec.Start { output: :pipe, error: :inherit })
-    else panic("the server didn't start")
-  if Exec.stream(server, :output)?.next() is none { panic("the server didn't start") }
+  with_server(["--seed", "2"], port => {
+    all = with_game(port, "scouts", players => scout(edit players))
+    _ = tasks.map_index(
+      room_count,
+      i => with_game(port, "r{i}", players => climb_all(edit players, all)),
+    )
 
-  all = with_game(port, "scouts", players => scout(edit players))
-  _ = tasks.map_index(
-    room_count,
-    i => with_game(port, "r{i}", players => climb_all(edit players, all)),
-  )
-
-  tasks.each_index(bot_room_count, i => play_bots(port, "b{i}"))
-
-  if exec.stop(server, :term, 10s) is not :exited(0) { panic("the server didn't stop cleanly") }
+    tasks.each_index(bot_room_count, i => play_bots(port, "b{i}"))
+  })
 }
