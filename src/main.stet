@@ -1,11 +1,14 @@
 // Chalk on the Boulder: a climbing game that players reach with a line-by-line client.
 
 import cli
+import cores
 import net
 import shared_state
 import tasks
 import server/listener
 import ./gym { Shared }
+import ./room
+import ./setter { Deal }
 import ./talk
 
 // Serves Chalk on the Boulder, a climbing game for two to six players.
@@ -16,13 +19,23 @@ data Options is cli.Cli {
 
 fn main() {
   Options { listen: address, seed } = cli.read<Options>("chalk")
+  serve(address, () => compute_walls(seed))
+}
+
+// Setting the walls takes about a tenth of a second, so it's done off the core that serves players.
+fn compute_walls(fixed_seed: u64?) -> List<Deal>? {
+  seed = fixed_seed else Random.bytes(8).load_le64(0)
+  cores.compute(() => setter.deal_walls(seed, room.walls_per_game))
+}
+
+fn serve(address: net.Address, set_walls: concurrent fn() -> List<Deal>?) {
   with Shared = gym.new() {
     has_listened = listener.serve(
       address.host,
       address.port,
       talk.options,
       port => Console.line("listening on {address.line_with_port(port)}"),
-      connection => talk.handle_connection(edit connection, seed),
+      connection => talk.handle_connection(edit connection, set_walls),
       talk.send_goodbye,
       background: keep_time,
     )

@@ -1,4 +1,6 @@
 // These tests run the real main on a simulated network and clock.
+import random { Rng }
+import sim
 import tasks
 import server/scenarios { checkpoint, close, send_sigterm, wait, write_bytes }
 import ./samples { Picture, at, pictures }
@@ -634,5 +636,58 @@ test "who, asked as the last bid is made, shows the bids only after they're anno
     is_secret = before.contains("bob, the heron: 0 points, has bid, waiting.")
     expect after?.contains("bob, the heron: 0 points, bid 11, waiting.") == not is_secret
     expect not before.contains("bid 11")
+  })
+}
+
+// In this server, a `start` that's typed in the first 10 seconds has to wait this long for its
+// walls.
+fn with_slow_start(delay: Duration, scenario: fn()) {
+  deals = setter.deal_walls(1, 3)
+  scenarios.run(
+    () => {
+      slow_until = Clock.monotonic() + 10s
+      serve(cli.read<Options>("chalk").listen, () => {
+        if Clock.monotonic() < slow_until and tasks.sleep(delay) is not :woke { return none }
+        some(deals)
+      })
+
+      0
+    },
+    settings: ["--listen", "127.0.0.1:8090"],
+    scenario,
+  )
+}
+
+// Sends a line for this player in two rooms at once. Returns the replies.
+fn send_in_both_rooms(name: Str, line: Str) -> List<Text> {
+  tasks.map(["cave", "roof"], place => {
+    send("{name}-{place}", if line == "join" { "join {name} {place}" } else { line })
+  })
+}
+
+// The two rooms differ only in that Ann has typed `start` in the cave.
+test "however long my start waits, I hear the news just as if I hadn't typed it" (seed: u64)
+    with scenarios {
+  sim.set_max_delay(0ms)
+  var rng = random.new(seed)
+  lines = ["join", "join", "bot", "unbot bot1", "start", "bid 3", "lh b3", "drop", "who"]
+  with_slow_start(50m, () => {
+    for name in ["ann", "p0"] { _ = send_in_both_rooms(name, "join") }
+    _ = send_in_both_rooms("ann", "")
+
+    // She may have typed more, or be halfway through a line.
+    later = ["", "who\nlook\n", "wh"][rng.below(3)]
+    expect write_bytes("ann-cave", "start\n{later}", 10s).bytes().is_empty()
+    for _ in 0..rng.between(1, 20) {
+      name = "p{rng.below(3)}"
+      match rng.below(8) {
+        0 => for place in ["cave", "roof"] { close("{name}-{place}") }
+        1 | 2 => wait(2m)
+        else => _ = send_in_both_rooms(name, lines[rng.below(lines.size)])
+      }
+
+      heard = tasks.map(["ann-cave", "ann-roof"], receive)
+      expect heard[0] == heard[1]
+    }
   })
 }

@@ -1,5 +1,4 @@
 // Handles one connection: it reads the player's lines, and sends what's in their outbox.
-import cores
 import net
 import shared_state
 import tasks
@@ -7,8 +6,7 @@ import server/listener
 import ./command { Seat }
 import ./gym { Shared }
 import ./help
-import ./room
-import ./setter
+import ./setter { Deal }
 
 const max_line_size = 256
 
@@ -32,11 +30,15 @@ fn leave(seat: Seat) {
   shared_state.change(Shared, (state, tx) => state.leave(edit tx, seat, Clock.monotonic()))
 }
 
-pub fn handle_connection(edit connection: listener.Connection, seed: u64?) {
+// `set_walls` gives a game's walls, or none if it can't. It may wait for any length of time.
+pub fn handle_connection(
+  edit connection: listener.Connection,
+  set_walls: concurrent fn() -> List<Deal>?,
+) {
   connection.send("Chalk on the Boulder\nFor the rules, type: help\n{join_hint}")
   member = admit(edit connection) else return connection.send("Bye.\n")
   connection.idle_timeout = seated_idle_timeout
-  play(edit connection, member.seat, seed)
+  play(edit connection, member.seat, set_walls)
 }
 
 // Reads lines until the player has a seat. Returns none if they quit first.
@@ -62,7 +64,11 @@ fn admit(edit connection: listener.Connection) -> Member? {
   }
 }
 
-fn play(edit connection: listener.Connection, seat: Seat, seed: u64?) {
+fn play(
+  edit connection: listener.Connection,
+  seat: Seat,
+  set_walls: concurrent fn() -> List<Deal>?,
+) {
   loop {
     outbox = shared_state.change(Shared, (state, _) => state.take_outbox(seat))
     connection.send(outbox.text)
@@ -88,7 +94,7 @@ fn play(edit connection: listener.Connection, seat: Seat, seed: u64?) {
           (state, tx) => state.remove_bot(edit tx, seat, name, Clock.monotonic()),
         )
       }
-      some(:start) => start_game(edit connection, seat, seed)
+      some(:start) => start_game(edit connection, seat, set_walls)
       some(:act(action)) => {
         shared_state.change(
           Shared,
@@ -103,16 +109,18 @@ fn play(edit connection: listener.Connection, seat: Seat, seed: u64?) {
   }
 }
 
-// Setting the walls takes about a tenth of a second, so it's done off the core that serves players.
-fn start_game(edit connection: listener.Connection, seat: Seat, fixed_seed: u64?) {
+fn start_game(
+  edit connection: listener.Connection,
+  seat: Seat,
+  set_walls: concurrent fn() -> List<Deal>?,
+) {
   if shared_state.read(Shared, state => state.start_refusal(seat)) is some(refusal) {
     return connection.send("{refusal}\n")
   }
 
   connection.flush()
-  seed = fixed_seed else Random.bytes(8).load_le64(0)
-  deals = cores.compute(() => setter.deal_walls(seed, room.walls_per_game))
-    else return connection.send("The server can't set walls just now. Try again.\n")
+  deals =
+    set_walls() else return connection.send("The server can't set walls just now. Try again.\n")
   shared_state.change(Shared, (state, tx) => state.start(edit tx, seat, deals, Clock.monotonic()))
 }
 
