@@ -18,7 +18,8 @@ Two limits to know of before you open it to strangers:
   get back. They can also deny you the 3 points for being first on the wall, by bidding 1 and making
   no move.
 - **There's no quota on starting games.** Addresses take turns at having walls set, so a flood of
-  `start`s delays the games of everyone who shares that address, as behind a proxy.
+  `start`s delays the games of everyone who shares that address, as behind a proxy. While
+  your `start` waits, you keep your seat and hear the room's news, but your later lines wait too.
 
 ## Playing
 Each player connects with a line-by-line client, such as `nc 127.0.0.1 7411`, and types

@@ -11,8 +11,9 @@ pub const max_outbox_size = 64 << 10
 
 const output_added = tasks.Notify.new()
 
-// If `is_last` is set, the connection ends once the text has been sent.
-pub data Outbox { text: Text = "", is_last: Bool = false }
+// If `is_last` is set, the connection ends once the text has been sent. `answers_start` is set if
+// the text has the answer to the player's own `start`.
+pub data Outbox { text: Text = "", is_last: Bool = false, answers_start: Bool = false }
 
 // A room lasts only while a person is in it, so the limit on connections bounds both tables.
 pub type Gym { rooms: Table<Name, Room> = Table(), outboxes: Table<Seat, Outbox> = Table() }
@@ -44,13 +45,16 @@ fn Outbox.add_line(edit self, line: Str) {
   @text.add("\n")
 }
 
+fn Gym.tell(edit self, edit tx: Tx, seat: Seat, line: Str) {
+  @outboxes.at_to_edit(seat).add_line(line)
+  tx.wake_all(output_signal(seat))
+}
+
 // Moves a room's notices to its players' outboxes. A bot has none.
 fn Gym.deliver(edit self, edit tx: Tx, room_name: Name) {
   for notice in @rooms.at_to_edit(room_name).take_notices() {
     if @rooms.at(room_name).is_bot(notice.to) { continue }
-    seat = Seat { room: room_name, player: notice.to }
-    @outboxes.at_to_edit(seat).add_line(notice.text)
-    tx.wake_all(output_signal(seat))
+    @tell(edit tx, Seat { room: room_name, player: notice.to }, notice.text)
   }
 }
 
@@ -72,8 +76,11 @@ pub fn Gym.remove_bot(edit self, edit tx: Tx, seat: Seat, bot_name: Name, now: M
 
 pub fn Gym.start_refusal(self, seat: Seat) -> Text? { @rooms.at(seat.room).start_refusal() }
 
-pub fn Gym.start(edit self, edit tx: Tx, seat: Seat, deals: [Deal], now: MonotonicTime) {
-  @rooms.at_to_edit(seat.room).start(seat.player, deals, now)
+// `deals` is none if the walls couldn't be set.
+pub fn Gym.start(edit self, edit tx: Tx, seat: Seat, deals: List<Deal>?, now: MonotonicTime) {
+  @outboxes.at_to_edit(seat).answers_start = true
+  dealt = deals else return @tell(edit tx, seat, "The server can't set walls just now. Try again.")
+  @rooms.at_to_edit(seat.room).start(seat.player, dealt, now)
   @deliver(edit tx, seat.room)
 }
 

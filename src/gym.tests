@@ -24,3 +24,13 @@ test "an outbox that isn't read stops growing, and ends its connection" {
   expect outbox.is_last and outbox.text.ends_with("x\nYou fell too far behind.\n")
   expect outbox.text.size <= max_outbox_size
 }
+
+test "a start is answered even if its walls couldn't be set" {
+  var gym = Gym {}, tx = Tx.for_test()
+  seat = Seat { room: "cave", player: "ann" }
+  gym.join(edit tx, seat, Clock.monotonic())
+  _ = gym.take_outbox(seat)
+  gym.start(edit tx, seat, none, Clock.monotonic())
+  expect gym.take_outbox(seat)
+    == Outbox { text: "The server can't set walls just now. Try again.\n", answers_start: true }
+}

@@ -681,7 +681,10 @@ test "however long my start waits, I hear the news just as if I hadn't typed it"
     for _ in 0..rng.between(1, 20) {
       name = "p{rng.below(3)}"
       match rng.below(8) {
-        0 => for place in ["cave", "roof"] { close("{name}-{place}") }
+        0 => {
+          _ = send_in_both_rooms(name, "")  // Only a connection that's open can be closed.
+          for place in ["cave", "roof"] { close("{name}-{place}") }
+        }
         1 | 2 => wait(2m)
         else => _ = send_in_both_rooms(name, lines[rng.below(lines.size)])
       }
@@ -689,5 +692,45 @@ test "however long my start waits, I hear the news just as if I hadn't typed it"
       heard = tasks.map(["ann-cave", "ann-roof"], receive)
       expect heard[0] == heard[1]
     }
+  })
+}
+
+test "a start that waits is answered once, and before my later lines" with scenarios {
+  with_slow_start(1m, () => {
+    for name in ["ann", "bob"] { _ = join(name) }
+    _ = send("ann", "start\nbid 5")
+    wait(10s)
+    is_overtaken = each(true, false)
+    if is_overtaken {
+      _ = send("bob", "start")
+      expect receive("ann").starts_with("bob starts a game.\n\n=== Wall 1 of 3 ===")
+    }
+
+    told = listen("ann", 1m)
+    if is_overtaken {
+      expect told == "A game is already under way.\nYou bid 5.\n"
+    } else {
+      expect told.starts_with("ann starts a game.") and told.ends_with("bid N\nYou bid 5.\n")
+    }
+  })
+}
+
+test "someone who hangs up while their start waits is gone once news can't reach them"
+    with scenarios {
+  with_slow_start(1m, () => {
+    for name in ["ann", "bob"] { _ = join(name) }
+    _ = send("ann", "start")
+    close("ann")
+    told = send("bob", "bot") + send("bob", "bot") + listen("bob", 2m)
+    expect told.contains("ann leaves.") and not told.contains("starts a game.")
+  })
+}
+
+test "a shutdown answers a start that's still waiting" with scenarios {
+  with_slow_start(1m, () => {
+    expect ann_types(["bot", "start"]) == ""
+    send_sigterm()
+    expect receive("ann")
+      == "The server can't set walls just now. Try again.\nThe server is shutting down.\n"
   })
 }

@@ -4,7 +4,7 @@ import shared_state
 import tasks
 import server/listener
 import ./command { Seat }
-import ./gym { Shared }
+import ./gym { Outbox, Shared }
 import ./help
 import ./setter { Deal }
 
@@ -70,16 +70,11 @@ fn play(
   set_walls: concurrent fn() -> List<Deal>?,
 ) {
   loop {
-    outbox = shared_state.change(Shared, (state, _) => state.take_outbox(seat))
-    connection.send(outbox.text)
-    if outbox.is_last { return }
+    if send_outbox(edit connection, seat).is_last { return }
 
     connection.mark_idle()
-    line = connection.read_line_or(
-      max_line_size,
-      gym.output_signal(seat),
-      () => shared_state.read(Shared, state => state.has_output(seat)),
-    ) else continue
+    line = connection.read_line_or(max_line_size, gym.output_signal(seat), () => has_output(seat))
+      else continue
     if line.trim().is_empty() { continue }
 
     // A typo mustn't cost a player their game, so a bad line doesn't end the connection.
@@ -94,7 +89,7 @@ fn play(
           (state, tx) => state.remove_bot(edit tx, seat, name, Clock.monotonic()),
         )
       }
-      some(:start) => start_game(edit connection, seat, set_walls)
+      some(:start) => if not start_game(edit connection, seat, set_walls) { return }
       some(:act(action)) => {
         shared_state.change(
           Shared,
@@ -109,19 +104,56 @@ fn play(
   }
 }
 
+// The player's later lines wait for the walls, but the room's news mustn't. Returns false if the
+// connection has to end.
 fn start_game(
   edit connection: listener.Connection,
   seat: Seat,
   set_walls: concurrent fn() -> List<Deal>?,
-) {
+) -> Bool {
   if shared_state.read(Shared, state => state.start_refusal(seat)) is some(refusal) {
-    return connection.send("{refusal}\n")
+    connection.send("{refusal}\n")
+    return true
   }
 
-  connection.flush()
-  deals =
-    set_walls() else return connection.send("The server can't set walls just now. Try again.\n")
-  shared_state.change(Shared, (state, tx) => state.start(edit tx, seat, deals, Clock.monotonic()))
+  (is_open, _) = tasks.all(
+    () => send_until_start_answer(edit connection, seat),
+    () => {
+      deals = set_walls()
+      shared_state.change(
+        Shared,
+        (state, tx) => state.start(edit tx, seat, deals, Clock.monotonic()),
+      )
+    },
+  )
+
+  is_open
+}
+
+// If the player falls too far behind first, this gives up on the walls and returns false.
+fn send_until_start_answer(edit connection: listener.Connection, seat: Seat) -> Bool {
+  loop {
+    connection.flush()
+
+    // A shutdown cancels the walls too, and leaves their answer for `play` to send.
+    if not gym.output_signal(seat).wait_until(() => has_output(seat)) { return true }
+    sent = send_outbox(edit connection, seat)
+    if sent.is_last {
+      tasks.cancel_siblings()
+      return false
+    }
+
+    if sent.answers_start { return true }
+  }
+}
+
+fn has_output(seat: Seat) -> Bool { shared_state.read(Shared, state => state.has_output(seat)) }
+
+// Returns what it sent.
+fn send_outbox(edit connection: listener.Connection, seat: Seat) -> Outbox {
+  outbox = shared_state.change(Shared, (state, _) => state.take_outbox(seat))
+  connection.send(outbox.text)
+  outbox
 }
 
 pub fn send_goodbye(socket: net.Conn, reason: listener.EndReason) {

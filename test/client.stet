@@ -2,10 +2,11 @@
 import exec
 import net
 import settings
+import tasks
 import server/listener { Connection }
 
 // Runs `play` against a fresh server with these flags, which then has to stop cleanly.
-pub fn with_server<E>(flags: [Text], play: fn(net.Port) fails E) {
+pub fn with_server<E>(flags: [Text], play: concurrent fn(net.Port) fails E) {
   program = Env.get("PROGRAM") else panic("PROGRAM isn't set")
   port = settings.port("PORT") else panic("PORT isn't set")
   command = exec.any_program(program, ["--listen", "127.0.0.1:{port}"] + flags)
@@ -13,7 +14,7 @@ pub fn with_server<E>(flags: [Text], play: fn(net.Port) fails E) {
     else panic("the server didn't start")
   if Exec.stream(server, :output)?.next() is none { panic("the server didn't start") }
 
-  play(port)
+  tasks.each_index(1, _ => play(port))  // A task's connections are closed when it ends.
   if exec.stop(server, :term, 10s) is not :exited(0) { panic("the server didn't stop cleanly") }
 }
 
