@@ -16,7 +16,7 @@ fn crowd(port: net.Port, count: Size) -> List<Connection> {
   players
 }
 
-// Reads all that's sent, until the task is canceled.
+// Reads all that's sent, until the connection ends or the task is canceled.
 fn keep_reading(socket: net.ConnId) {
   var heard = List<u8>()
   while Net.read(socket, edit heard, 1 << 16) is :ok(_) { heard.clear() }
@@ -71,7 +71,51 @@ fn start_behind_flood_of_starts(port: net.Port) {
   _ = read_to(edit ann, "A game is already under way.")
 }
 
+fn connect_with_small_buffer(port: net.Port) -> Connection {
+  :ok(socket) = Sockets.open(:ipv4) else panic("no socket")
+  if Sockets.set_option(socket, :receive_buffer, :number(64 << 10)) is not :done {
+    panic("no buffer")
+  }
+
+  if Sockets.connect(socket, "127.0.0.1", port) is not :connected { panic("no connection") }
+  listener.wrap_outgoing(socket.into_id(), 60s)
+}
+
+fn come_and_go(port: net.Port, name: Str) {
+  for _ in 0..7000 {
+    socket = net.connect("127.0.0.1", port)
+    socket.add("join {name} cave\nquit\n")
+    keep_reading(socket.id())
+  }
+}
+
+// Reads 125,000 bytes a second, until the task is canceled.
+fn read_slowly(socket: net.ConnId) {
+  var heard = List<u8>()
+  while Net.read(socket, edit heard, 1250) is :ok(_) and tasks.sleep(10ms) is :woke {
+    heard.clear()
+  }
+}
+
+fn read_slowly_during_flood_of_strangers(port: net.Port) {
+  var bob = join(port, "bob", "cave"), ann = connect_with_small_buffer(port)
+  ask(edit ann, "join ann cave", "Welcome")
+  ask(edit bob, "start\nbid 20", "You bid")
+  ask(edit ann, "bid 7\nlf b2\nrf c2\nlh d7\nrh a6\nlf b5\nrf d5\nrh b10", "Top!")
+  ask(edit bob, "drop", "=== Wall 2")
+
+  tasks.cancel_when(
+    () => tasks.each_index(3, i => come_and_go(port, "{i}".pad_start(16, 'x'))),
+    () => {
+      _ = tasks.all(() => read_slowly(ann.socket), () => keep_reading(bob.socket))
+    },
+  )
+
+  ask(edit ann, "who", "13 points, yet to bid.")
+}
+
 fn main() {
   for _ in 0..10 { with_server(["--seed", "1"], start_during_flood_of_bots) }
   with_server(["--seed", "1"], start_behind_flood_of_starts)
+  with_server(["--seed", "1"], read_slowly_during_flood_of_strangers)
 }
