@@ -1,3 +1,5 @@
+import random { Rng }
+
 test "a room and its outboxes are forgotten when its last player leaves" {
   var gym = Gym {}, tx = Tx.for_test()
   seats = [Seat { room: "cave", player: "ann" }, Seat { room: "cave", player: "bob" }]
@@ -33,4 +35,49 @@ test "a start is answered even if its walls couldn't be set" {
   gym.start(edit tx, seat, none, Clock.monotonic())
   expect gym.take_outbox(seat)
     == Outbox { text: "The server can't set walls just now. Try again.\n", answers_start: true }
+}
+
+// A stranger joins, or once seated does anything that the room might hear of.
+fn Gym.make_news(edit self, seat: Seat, deals: [Deal], now: MonotonicTime, edit rng: Rng) {
+  var tx = Tx.for_test()
+  if not @outboxes.has(seat) {
+    return @join(edit tx, seat, now) catch _ {}
+  }
+
+  _ = @take_outbox(seat)
+  match rng.below(9) {
+    0 | 1 => @leave(edit tx, seat, now)
+    2 | 3 => @add_bot(edit tx, seat, :steady)
+    4 | 5 => @remove_bot(edit tx, seat, "bot1", now)
+    6 => @start(edit tx, seat, deals, now)
+    7 => @act(edit tx, seat, :bid(rng.between(1, 99)), now)
+    else => @act(edit tx, seat, :drop, now)
+  }
+}
+
+// Ann's link has no buffer, so she takes more only when she has read the last. She may play too,
+// and so let the strangers hurry through wall after wall.
+test "if I read 10 KB a second, nothing that others type costs me my seat" (seed: u64) {
+  var rng = random.new(seed), gym = Gym {}, tx = Tx.for_test(), now = Clock.monotonic()
+  deals = setter.deal_walls(seed, 3)
+  ann = Seat { room: "cave", player: "ann" }
+  gym.join(edit tx, ann, now)
+  (strangers, pause) = (rng.between(1, 7), [10us, 200us, 2ms][rng.below(3)])
+  is_playing = rng.chance(0.5)
+  var has_read_by = now
+  for _ in 0..20_000 {
+    now += pause
+    stranger = Name("{rng.below(strangers)}".pad_start(16, 'x'))
+    gym.make_news(Seat { ..ann, player: stranger }, deals, now, edit rng)
+    gym.tick(edit tx, ann.room, now)
+    if now < has_read_by { continue }
+
+    outbox = gym.take_outbox(ann)
+    expect not outbox.is_last
+    has_read_by = now + 1s * outbox.text.size / 10_000
+    if is_playing and outbox.text.contains("bid N") { gym.act(edit tx, ann, :bid(50), now) }
+    if is_playing and outbox.text.contains("Your turn") { gym.act(edit tx, ann, :drop, now) }
+  }
+
+  expect not gym.take_outbox(ann).is_last
 }
