@@ -22,6 +22,7 @@ None.
 14. A bot never keeps me from a seat or holds up my game, and none outlasts the people in its room.
 15. Asking `who` changes nothing. It costs me no move, gains me no time, and nobody else hears of it.
 16. Every bid and score that `who` shows is the one that the game goes by.
+17. If I read at least 10 KB a second, nothing that other players type costs me my seat.
 
 ## Other rules
 - Each climber may have a route of their own. No one list of moves has to suit them all.

@@ -21,6 +21,10 @@ Two limits to know of before you open it to strangers:
   `start`s delays the games of everyone who shares that address, as behind a proxy. While
   your `start` waits, you keep your seat and hear the room's news, but your later lines wait too.
 
+A room seats at most 50 people in any second, and at most 50 bots, so that their coming and going
+can't unseat a player who reads 10 KB a second. Past that, `join` or `bot` gets "This room is too
+busy. Try again in a second." No refusal counts toward the 50.
+
 ## Playing
 Each player connects with a line-by-line client, such as `nc 127.0.0.1 7411`, and types
 `join NAME`, or `join NAME ROOM` for a separate game. Then anyone types `start`. If you're
@@ -127,10 +131,12 @@ code can't crash or hang. That a game's very last turn is recorded and scored is
   rehearsal, move or flaw, and nobody else's bid until the bidding is over. It looks up the right
   score, climber, bid and state for everyone there. That it then prints those correctly, and in the
   right order, is only tested.
-- **Bots.** The rules above hold for bots as for people. Only your name being taken, or six other
-  people, can keep you from a seat, and a room never has bots without a person. A bot bids on every
-  wall that it's dealt, unless it leaves, and the bots' bids go behind any person's equal one. When
-  the timer ends its turn, it has reached the top or used its bid.
+- **Seats.** Only your name being taken, six other people, or the room's limit on seating people can
+  keep you from a seat, in that order, and a refusal changes nothing. Counting to that limit is only
+  tested.
+- **Bots.** The rules above hold for bots as for people. A room never has bots without a person. A
+  bot bids on every wall that it's dealt, unless it leaves, and the bots' bids go behind any person's
+  equal one. When the timer ends its turn, it has reached the top or used its bid.
 - **What a bot knows.** Its bid depends only on its climber, its style and how the wall looks. The
   route that it plans doesn't depend on flaws that it hasn't felt. That it climbs by those plans
   alone is only tested.
@@ -149,6 +155,9 @@ and that the routes which bids are scored against are the shortest, is only test
 - That a bot's bid is the right number, and that each of its moves is on a shortest way. Its name,
   `unbot`, the order of equal bids among bots, and what's said and how long passes during its turn.
   The referee's games and the twin games have bots too, and test/full_games.stet times their turns.
+- That you hear the news while your `start` waits, and that nothing others type unseats you if you
+  read 10 KB a second. src/main.tests and src/gym.tests draw what the others do, and test/floods.stet
+  floods the built server.
 - That a command is answered with the right one of the proved texts, on just that player's
   connection; who gets which climber; what's said on taking and leaving a seat; reading commands;
   and the limits on connections.

@@ -15,7 +15,8 @@ const output_added = tasks.Notify.new()
 // the text has the answer to the player's own `start`.
 pub data Outbox { text: Text = "", is_last: Bool = false, answers_start: Bool = false }
 
-// A room lasts only while a person is in it, so the limit on connections bounds both tables.
+// A room outlasts its last person by two seconds at most, so the limit on connections, and the pace
+// at which they can be made, bound both tables.
 pub type Gym { rooms: Table<Name, Room> = Table(), outboxes: Table<Seat, Outbox> = Table() }
 
 pub shared port Shared = SharedState<Gym>
@@ -64,8 +65,8 @@ pub fn Gym.join(edit self, edit tx: Tx, seat: Seat, now: MonotonicTime) {
   @deliver(edit tx, seat.room)
 }
 
-pub fn Gym.add_bot(edit self, edit tx: Tx, seat: Seat, style: Style) {
-  @rooms.at_to_edit(seat.room).add_bot(seat.player, style)
+pub fn Gym.add_bot(edit self, edit tx: Tx, seat: Seat, style: Style, now: MonotonicTime) {
+  @rooms.at_to_edit(seat.room).add_bot(seat.player, style, now)
   @deliver(edit tx, seat.room)
 }
 
@@ -95,11 +96,12 @@ pub fn Gym.tell_standings(edit self, edit tx: Tx, seat: Seat) {
 }
 
 pub fn Gym.due_rooms(self, now: MonotonicTime) -> List<Name> {
-  @rooms.keys_where((_, each) => each.is_due(now))
+  @rooms.keys_where((_, each) => each.is_due(now) or each.can_be_forgotten(now))
 }
 
 pub fn Gym.tick(edit self, edit tx: Tx, room_name: Name, now: MonotonicTime) {
   edit due = @rooms.get_to_edit(room_name) else return  // It may have emptied since it was listed.
+  if due.can_be_forgotten(now) { return @rooms.remove(room_name) }
   due.tick(now)
   @deliver(edit tx, room_name)
 }
@@ -109,5 +111,5 @@ pub fn Gym.leave(edit self, edit tx: Tx, seat: Seat, now: MonotonicTime) {
   @rooms.at_to_edit(seat.room).leave(seat.player, now)
   @deliver(edit tx, seat.room)
   @outboxes.remove(seat)
-  if @rooms.at(seat.room).is_empty() { @rooms.remove(seat.room) }
+  if @rooms.at(seat.room).can_be_forgotten(now) { @rooms.remove(seat.room) }
 }

@@ -4,8 +4,21 @@ test "a room and its outboxes are forgotten when its last player leaves" {
   var gym = Gym {}, tx = Tx.for_test()
   seats = [Seat { room: "cave", player: "ann" }, Seat { room: "cave", player: "bob" }]
   for seat in seats { gym.join(edit tx, seat, Clock.monotonic()) }
-  for seat in seats { gym.leave(edit tx, seat, Clock.monotonic()) }
-  gym.leave(edit tx, seats[0], Clock.monotonic())
+  for seat in seats { gym.leave(edit tx, seat, Clock.monotonic() + 1s) }
+  gym.leave(edit tx, seats[0], Clock.monotonic() + 1s)
+  expect gym.rooms.is_empty() and gym.outboxes.is_empty()
+}
+
+test "emptying a room doesn't restart its count, and the timer forgets it a second later" {
+  var gym = Gym {}, tx = Tx.for_test()
+  (seat, now) = (Seat { room: "cave", player: "ann" }, Clock.monotonic())
+  for _ in 0..50 {
+    gym.join(edit tx, seat, now)
+    gym.leave(edit tx, seat, now)
+  }
+
+  expect gym.join(edit tx, seat, now + 999ms) fails :too_busy
+  for name in gym.due_rooms(now + 1s) { gym.tick(edit tx, name, now + 1s) }
   expect gym.rooms.is_empty() and gym.outboxes.is_empty()
 }
 
@@ -13,10 +26,10 @@ test "bots get no outbox, and go with the room's last person" {
   var gym = Gym {}, tx = Tx.for_test()
   seat = Seat { room: "cave", player: "ann" }
   gym.join(edit tx, seat, Clock.monotonic())
-  for style in Style.all { gym.add_bot(edit tx, seat, style) }
+  for style in Style.all { gym.add_bot(edit tx, seat, style, Clock.monotonic()) }
   gym.start(edit tx, seat, setter.deal_walls(1, 3), Clock.monotonic())
   expect gym.outboxes.keys() == [seat]
-  gym.leave(edit tx, seat, Clock.monotonic())
+  gym.leave(edit tx, seat, Clock.monotonic() + 1s)
   expect gym.rooms.is_empty() and gym.outboxes.is_empty()
 }
 
@@ -47,7 +60,7 @@ fn Gym.make_news(edit self, seat: Seat, deals: [Deal], now: MonotonicTime, edit 
   _ = @take_outbox(seat)
   match rng.below(9) {
     0 | 1 => @leave(edit tx, seat, now)
-    2 | 3 => @add_bot(edit tx, seat, :steady)
+    2 | 3 => @add_bot(edit tx, seat, :steady, now)
     4 | 5 => @remove_bot(edit tx, seat, "bot1", now)
     6 => @start(edit tx, seat, deals, now)
     7 => @act(edit tx, seat, :bid(rng.between(1, 99)), now)

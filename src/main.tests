@@ -734,3 +734,37 @@ test "a shutdown answers a start that's still waiting" with scenarios {
       == "The server can't set walls just now. Try again.\nThe server is shutting down.\n"
   })
 }
+
+const too_busy = "This room is too busy. Try again in a second.\n"
+
+test "a room seats 50 bots a second, which holds back no person and no other room" with scenarios {
+  with_server(() => {
+    _ = send("cat", "join cat cave")
+    expect ann_types(["{"bot\nunbot bot1\n".repeat(50)}bot"])
+      == "bot1 joins, a steady bot.\nbot1 leaves.\n".repeat(50) + too_busy
+    expect join("bob").contains("Welcome, bob. Here: ann, bob.")
+    expect send("cat", "bot") == "bot1 joins, a steady bot.\n"
+    expect send("ann", "bot") == "bob joins.\n{too_busy}"
+    expect receive("bob") == ""
+    expect send("ann", "bot") == "bot1 joins, a steady bot.\n"
+  })
+}
+
+test "of 60 who come and go at once, 50 get a seat, and whoever is refused can try again"
+    with scenarios {
+  sim.set_max_delay(0ms)
+  with_server(() => {
+    _ = join("ann")
+    wait(1s)
+    replies = tasks.map_index(60, i => {
+      _ = tasks.sleep(1ms * i)
+      send("p{i}", "join p{i}\nquit")
+    })
+
+    expect replies.count(reply => reply.contains("Welcome")) == 50
+    expect replies.count(reply => reply.ends_with("{too_busy}Bye.\n")) == 10
+    expect join("bob").ends_with(too_busy)
+    expect listen("ann", 1s).count(" joins.") == 50
+    expect join("bob").starts_with("Welcome, bob. Here: ann, bob.")
+  })
+}

@@ -399,7 +399,7 @@ test "with bots too, everyone hears what a referee would say, and nobody is kept
       }
     } else if rng.chance(if referee.number == 0 { 0.6 } else { unrest }) {
       style = Style.all[rng.below(3)]
-      room.add_bot(name, style)
+      room.add_bot(name, style, now)
       referee.add_bot(style)
     } else if rng.chance(if referee.number == 0 { 0.5 } else { unrest }) {
       target = Name("bot{rng.between(1, 5)}")

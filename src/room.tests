@@ -350,3 +350,55 @@ test "pictures show only the flaws that I've felt, until the last shows all of t
 
   expect room.game is none
 }
+
+const too_busy = "This room is too busy. Try again in a second."
+
+// Whether 50 of these times are in the last second.
+fn is_rush(times: [MonotonicTime], now: MonotonicTime) -> Bool {
+  times.count(time => now - time < 1s) >= 50
+}
+
+test "a room seats 50 people and 50 bots a second, and no refusal counts or changes anything" (
+  seed: u64,
+) {
+  var rng = random.new(seed), room = Room(), now = Clock.monotonic()
+  var people = List<MonotonicTime>(), bots = List<MonotonicTime>()
+  crowd = rng.between(1, 12)
+  for _ in 0..2000 {
+    now += if rng.chance(0.004) { 500ms } else { 1ms * rng.below(3) }
+    name = Name("p{rng.below(crowd)}")
+    _ = room.take_notices()
+    seated = room.names()
+    if not seated.has(name) or rng.chance(0.1) {
+      refusal: JoinRefusal = if seated.has(name) {
+        :name_taken
+      } else if seated.count(each => each.starts_with("p")) == 6 {
+        :room_full
+      } else if is_rush(people, now) {
+        :too_busy
+      } else {
+        room.join(name, now)
+        people.push(now)
+        continue
+      }
+
+      room.join(name, now) catch given { expect given == refusal }
+
+      expect room.names() == seated and room.notices.is_empty()
+    } else if rng.chance(0.4) {
+      room.add_bot(name, :steady, now)
+      if seated.size == 6 or is_rush(bots, now) {
+        text = if seated.size == 6 { "The room is full." } else { too_busy }
+        expect room.names() == seated and room.notices == [Notice { to: name, text }]
+      } else {
+        expect room.players.size == seated.size + 1
+        bots.push(now)
+      }
+    } else if rng.chance(0.6) and seated.first_where(each => room.is_bot(each)) is some(bot_name) {
+      room.remove_bot(name, bot_name, now)
+      expect not room.names().has(bot_name)
+    } else {
+      room.leave(name, now)
+    }
+  }
+}

@@ -81,7 +81,10 @@ fn play(
     match command.parse(line) {
       some(:join(_)) => connection.send("You've already joined.\n")
       some(:add_bot(style)) => {
-        shared_state.change(Shared, (state, tx) => state.add_bot(edit tx, seat, style))
+        shared_state.change(
+          Shared,
+          (state, tx) => state.add_bot(edit tx, seat, style, Clock.monotonic()),
+        )
       }
       some(:remove_bot(name)) => {
         shared_state.change(

@@ -240,7 +240,7 @@ fn twins_with_bots(deals: [Deal], edit rng: Rng) -> Twins {
 
   for i, edit each in pair.rooms {
     each.join("ann", pair.now)
-    for style in styles { each.add_bot("ann", style) }
+    for style in styles { each.add_bot("ann", style, pair.now) }
     each.start("ann", List.filled(walls_per_game, deals[i]), pair.now)
   }
 
