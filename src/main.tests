@@ -768,3 +768,26 @@ test "of 60 who come and go at once, 50 get a seat, and whoever is refused can t
     expect join("bob").starts_with("Welcome, bob. Here: ann, bob.")
   })
 }
+
+test "a rehearsal ends at the top, until I undo its last move" with scenarios {
+  with_server(() => {
+    start_with(["bob", "ann"])
+    for move in ["lf b2", "rf c2", "lh d7", "rh a6", "lf b5", "rf d5"] {
+      _ = send("ann", "try {move}")
+    }
+
+    topped = "Rehearsed: 7 moves to the top, if the holds are as they look.\n"
+    expect send("ann", "try rh b10").ends_with(topped)
+    for move in ["lh c8", "rh c8", "lh a10"] {
+      expect send("ann", "try {move}")
+        == "Your plan already reaches the top. To change it, type: undo\n"
+    }
+
+    expect send("ann", "undo").ends_with("Rehearsed: 6 moves so far.\n")
+    expect send("ann", "try rh b10").ends_with(topped)
+
+    _ = send("bob", "bid 20")
+    _ = send("ann", "bid 7")
+    expect send("ann", "try lh c8").starts_with("It's too late to rehearse.")
+  })
+}
