@@ -15,6 +15,9 @@ pub type Climb {
   // Nobody is ever stretched beyond their reach, or has two limbs in one place.
   claim every held in @stances { is_possible(@climber, held) }
 
+  // Any climb, whether it's a turn, a rehearsal or a route, ends as soon as a hand is on the top.
+  claim every i in 0..@moves.size { not @stances[i].is_at_top() }
+
 // Whether the moves lead from the start through these stances, and each of them is allowed.
 pub spec fn is_legal(face: Wall, climber: Climber, moves: [Move], stances: [Stance]) -> Bool {
   stances.size == moves.size + 1 and stances[0] == start and every i in 0..moves.size {
