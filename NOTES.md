@@ -23,6 +23,7 @@ None.
 15. Asking `who` changes nothing. It costs me no move, gains me no time, and nobody else hears of it.
 16. Every bid and score that `who` shows is the one that the game goes by.
 17. If I read at least 10 KB a second, nothing that other players type costs me my seat.
+18. A rehearsal ends where a real climb would, at the first move that puts a hand on the top.
 
 ## Other rules
 - Each climber may have a route of their own. No one list of moves has to suit them all.

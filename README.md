@@ -50,7 +50,7 @@ alone, type `bot` first.
 
 | Type | To |
 |-|-|
-| `try lh c4`, `undo` | Rehearse from the ground, as if every hold were as good as it looks |
+| `try lh c4`, `undo` | Rehearse from the ground, as if every hold were as good as it looks. A plan ends at the top |
 | `bid 16` | Bid that many moves to get a hand to the top hold. You have 5 minutes |
 | `lh c4` | Move a limb (`lh`, `rh`, `lf` or `rf`) on your turn, which lasts 4 minutes |
 | `drop` | Give up your turn |
@@ -102,6 +102,9 @@ code can't crash or hang. That a game's very last turn is recorded and scored is
 - **Moves.** A move is accepted exactly when it's that player's turn and the rule above allows it,
   and nobody is ever stretched beyond their reach. A hold bears just what its shape and the climber's
   strength give, or half of that if it's loose, or greasy with no chalk.
+- **Rehearsals.** A plan takes a move exactly when it hasn't reached the top, has under 99 moves, and
+  the wall as it looks allows the move. At the top, that's the reason given, whatever else is wrong.
+  A refused move leaves the plan as it was.
 - **Chalk.** After each turn, it's exactly where hands have been in the turns so far. It never
   spoils a route, so a wall that could be climbed still can be.
 - **Bids.** A player who's dealt in gets one bid while the bidding is open, and then one turn unless

@@ -40,6 +40,7 @@ pub fn Climb.stance(self) -> Stance { @stances[@moves.size] }
 pub fn Climb.is_at_top(self) -> Bool { @stance().is_at_top() }
 
 pub fn Climb.make(edit self, move: Move) fails MoveRefusal {
+  require not @is_at_top()
   claim succeeds == (old self).stance().allows(@wall, @climber, move)
   claim @moves == if succeeds { old @moves + [move] } else { old @moves }
   claim identical(@wall, old @wall) and @climber == old @climber

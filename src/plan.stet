@@ -8,7 +8,10 @@ import ./wall { Wall }
 pub type Plan { pub readonly moves: List<Move> = [] }
   claim @moves.size <= max_bid
 
-pub data PlanTooLong {}
+pub table PlanRefusal | message: Str {
+  at_top              | "Your plan already reaches the top. To change it, type: undo"
+  too_long            | "Your plan is already as long as the highest bid."
+}
 
 pub fn Plan.new() -> Plan { Plan {} }
 
@@ -26,8 +29,18 @@ pub fn Plan.rehearsed(self, face: Wall, climber: Climber) -> Climb {
 }
 
 pub fn Plan.add(edit self, face: Wall, climber: Climber, move: Move) {
-  if @moves.size >= max_bid { fail PlanTooLong {} }
+  // A plan ends at the top, whatever else is wrong with the move. Until then, it takes any move
+  // that the wall's looks allow.
+  claim (old self).rehearsed(face, climber).is_at_top() == fails PlanRefusal.at_top
+  claim succeeds
+    == (not (old self).rehearsed(face, climber).is_at_top()
+      and (old @moves).size < 99
+      and (old self).rehearsed(face, climber).stance().allows(face.as_it_looks(), climber, move))
+  claim @moves == if succeeds { old @moves + [move] } else { old @moves }
+
   var climb = @rehearsed(face, climber)
+  if climb.is_at_top() { fail PlanRefusal.at_top }
+  if @moves.size >= max_bid { fail PlanRefusal.too_long }
   climb.make(move)
   @moves.push(move)
 }

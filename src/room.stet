@@ -5,7 +5,7 @@ import rate_limit { Window, WindowLimit }
 import ./bot { Style }
 import ./climber { Climber }
 import ./command { Action, MoveCount, Name }
-import ./plan { PlanTooLong }
+import ./plan { PlanRefusal }
 import ./report
 import ./round { Entrant, Refusal, Round }
 import ./setter { Deal }
@@ -326,7 +326,7 @@ pub fn Room.act(edit self, name: Name, action: Action, now: MonotonicTime) {
     @tell(name, match e {
       Refusal(refusal) => refusal.message
       MoveRefusal(refusal) => view.explain(refusal)
-      PlanTooLong(_) => "Your plan is already as long as the highest bid."
+      PlanRefusal(refusal) => refusal.message
     })
   }
 }

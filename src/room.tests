@@ -201,6 +201,23 @@ test "a plan can reach the top, and can't shrink below nothing or grow without e
   expect room.ask("bob", "try lh c3") == "Your plan is already as long as the highest bid."
 }
 
+test "reaching the top comes before a plan's length, and before any fault in the move" {
+  var room = playing(["ann", "bob"])
+  route = room.shortest("ann")
+  if route.size % 2 == 0 {
+    for spot in ["c4", "c5", "c3"] { room.enter("ann", "try lh {spot}") }
+  }
+
+  while room.round().entrants[0].plan.moves.size + route.size < 99 {
+    for spot in ["c4", "c3"] { room.enter("ann", "try lh {spot}") }
+  }
+
+  for move in route { room.enter("ann", "try {move.name()}") }
+  expect room.told("ann").contains("Rehearsed: 99 moves to the top")
+  expect room.ask("ann", "try lf a1")
+    == "Your plan already reaches the top. To change it, type: undo"
+}
+
 test "the bidding ends on time, after one warning, and a silent player sits the wall out" {
   began = Clock.monotonic()
   var room = playing(["ann", "bob"])
