@@ -791,3 +791,42 @@ test "a rehearsal ends at the top, until I undo its last move" with scenarios {
     expect send("ann", "try lh c8").starts_with("It's too late to rehearse.")
   })
 }
+
+const on_last_wall = "A game is on its last wall. You'll be dealt in on the next game.\n"
+
+// Each of these people bids, and then they drop in turn.
+fn give_up_wall(bids: [(Str, Int)]) {
+  for (name, moves) in bids { _ = send(name, "bid {moves}") }
+  for (name, _) in bids { _ = send(name, "drop") }
+}
+
+test "someone who joins on the last wall is promised the next game, and gets it" with scenarios {
+  with_server(() => {
+    start_with(["ann", "bob"])
+    give_up_wall([("ann", 1), ("bob", 2)])
+    expect join("dan").ends_with("A game is under way. You'll be dealt in on the next wall.\n")
+    _ = send("dan", "quit")
+
+    give_up_wall([("ann", 1), ("bob", 2)])
+    expect join("cat").ends_with(on_last_wall)
+    for line in ["bid 5", "try lh c4", "undo"] {
+      expect send("cat", line) == "You'll be dealt in on the next game.\n"
+    }
+
+    give_up_wall([("ann", 1), ("bob", 2)])
+    expect send("cat", "start").contains("You are the")
+  })
+}
+
+test "if taking a bot's seat brings on the last wall, I'm promised the next game" with scenarios {
+  with_server(() => {
+    bids: List<(Str, Int)> = [("ann", 1), ("bob", 1), ("cat", 1), ("dan", 1), ("eve", 1)]
+    for (name, _) in bids { _ = join(name) }
+    _ = send("ann", "bot\nstart")
+    give_up_wall(bids)
+    wait(3s)
+    give_up_wall(bids)
+    expect join("fay").ends_with(on_last_wall)
+    expect receive("ann").cut_text("bot1 leaves.").1?.contains("=== Wall 3 of 3 ===") == true
+  })
+}
