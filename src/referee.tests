@@ -252,6 +252,23 @@ fn Referee.check_who(self, edit room: Room) {
   }
 }
 
+// What someone who's watching is told of when they'll play.
+fn Referee.promise(self) -> Text {
+  "You'll be dealt in on the next {if @number == 3 { "game" } else { "wall" }}."
+}
+
+// Every watcher tries to take part, which changes nothing either.
+fn Referee.check_watchers(self, edit room: Room) {
+  if @number == 0 { return }
+  actions: List<Action> = [:bid(5), :rehearse(samples.move("lh c4")), :undo]
+  for name in @people().filter(each => not @dealt.has(each)) {
+    for action in actions {
+      room.act(name, action, @deadline)
+      expect room.take_notices() == [Notice { to: name, text: @promise() }]
+    }
+  }
+}
+
 const announcements: List<Text> = [
   "=== Wall", "The bids:", "Nobody bid.", "is off the wall.", " a bid of ", "Scores:", "Game over.",
   "seconds left.", "Time's up.",
@@ -280,6 +297,15 @@ fn Referee.add_up(edit self, heard: [Str]) {
 fn Referee.check(edit self, edit room: Room, newcomer: Name? = none) {
   notices = room.take_notices()
   expect notices.all(notice => @scores.has(notice.to))
+  if @number is 0 | 3 {
+    expect notices.all(notice => not notice.text.contains("next wall"))
+  }
+
+  if @number > 0 and newcomer is some(to) {
+    state = if @number == 3 { "on its last wall" } else { "under way" }
+    expect notices.last() == Notice { to, text: "A game is {state}. {@promise()}" }
+  }
+
   for i, name in @scores.keys() {
     told = notices.filter(notice => notice.to == name).map(notice => notice.text).join("\n")
     heard = told.lines().filter(line => announcements.any(words => line.contains(words)))
@@ -289,6 +315,7 @@ fn Referee.check(edit self, edit room: Room, newcomer: Name? = none) {
 
   @said = []
   expect (room.start_refusal() == "A game is already under way.") == (@number > 0)
+  @check_watchers(edit room)
   @check_who(edit room)
 }
 
@@ -342,6 +369,7 @@ test "whatever six players do, they hear what a referee would say, and can't sta
       } else if rng.chance(0.3) {
         room.join(name, now)
         referee.scores[name] = 0
+        referee.check(edit room, newcomer: name)
       }
     } else if referee.number == 0 {
       room.start(name, deals, now)
