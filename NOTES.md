@@ -24,6 +24,7 @@ None.
 16. Every bid and score that `who` shows is the one that the game goes by.
 17. If I read at least 10 KB a second, nothing that other players type costs me my seat.
 18. A rehearsal ends where a real climb would, at the first move that puts a hand on the top.
+19. Nobody is promised a next wall during the last one.
 
 ## Other rules
 - Each climber may have a route of their own. No one list of moves has to suit them all.
@@ -43,7 +44,8 @@ None.
   bid. Each player also sees their own shortest route.
 - Climbers are dealt afresh for each wall, and no two players get the same one.
 - Someone who joins during a game watches, and is dealt in on the next wall with no points. If they
-  join on the last wall, they wait for the next game.
+  join on the last wall, they wait for the next game, and they're told so then and at each `bid`,
+  `try` and `undo`.
 - Someone who leaves loses their bid and their points, even if they come back under the same name.
   The results show a bid that they kept as worth 0. If only one player is left when a wall is
   finished, the game ends.

@@ -22,6 +22,7 @@ pub const walls_per_game = 3
 const seating_limit = WindowLimit { n: 50, per: 1s }
 
 const bot_hint = "To add a rival that the server plays, type: bot"
+const next_game_promise = "You'll be dealt in on the next game."
 
 // Text for one player, without its last newline.
 pub data Notice { to: Name, text: Text }
@@ -190,6 +191,8 @@ pub fn Room.join(edit self, name: Name, now: MonotonicTime) {
   if @game is none {
     @tell(name, "Once there are {min_players} to {max_players} of you, anyone can type: start")
     if @players.size == 1 { @tell(name, bot_hint) }
+  } else if @is_on_last_wall() {
+    @tell(name, "A game is on its last wall. {next_game_promise}")
   } else {
     @tell(name, "A game is under way. You'll be dealt in on the next wall.")
   }
@@ -310,6 +313,8 @@ fn Room.current_game(self) -> edit Game { @game else panic("no game is under way
 
 fn Room.round(self) -> edit Round { @current_game().round }
 
+fn Room.is_on_last_wall(self) -> Bool { @game is some(game) and game.upcoming.is_empty() }
+
 pub fn Room.act(edit self, name: Name, action: Action, now: MonotonicTime) {
   claim if (old self).is_settled() and old @game is not none {
     @follows_action(old self, name, action, now)
@@ -324,6 +329,7 @@ pub fn Room.act(edit self, name: Name, action: Action, now: MonotonicTime) {
   if @game is none { return @tell(name, "No game is under way. Type: start") }
   @perform(name, action, now) catch e {
     @tell(name, match e {
+      Refusal(:not_dealt_in) if @is_on_last_wall() => next_game_promise
       Refusal(refusal) => refusal.message
       MoveRefusal(refusal) => view.explain(refusal)
       PlanRefusal(refusal) => refusal.message
