@@ -830,3 +830,21 @@ test "if taking a bot's seat brings on the last wall, I'm promised the next game
     expect receive("ann").cut_text("bot1 leaves.").1?.contains("=== Wall 3 of 3 ===") == true
   })
 }
+
+// Work takes no time in a scene. On a real server it comes on top, and can be over a second.
+test "whenever a bot's turn begins, the timer leaves half of its 3 seconds for a busy server" (
+  seed: u64,
+) with scenarios {
+  var rng = random.new(seed)
+  with_server(() => {
+    _ = ann_types(["{"bot\n".repeat(5)}start"])
+    wait(1ms * rng.below(1000))
+    expect send("ann", "bid 99").ends_with("is on the wall.\n")
+    for _ in 0..5 {
+      began = Clock.monotonic()
+      expect write_bytes("ann", "", 3s).bytes().utf8_lossy().count("is off the wall.") == 1
+      took = Clock.monotonic() - began
+      expect took >= 1s and took <= 1500ms
+    }
+  })
+}
