@@ -91,8 +91,9 @@ touching them, and never drops. Its turn takes 1 to 3 seconds.
 Bots stay from one game to the next, and go with the room's last person. If a person joins a full
 room, the newest bot gives up its seat, even during a game.
 
-Bots think on the core that serves players, for about a millisecond a turn. Measured by hand, turns
-kept their time with bots climbing in 1,000 rooms at once, and took up to 7 seconds with 3,000.
+Bots think on the core that serves players, for about a millisecond a turn. Turns keep their time
+with five bots in each of 1,000 rooms, whose biddings all end within 5 seconds. On four cores,
+slow/bots_keep_time.stet measured the longest at 1.5 seconds, and at 2.9 with 3,000 rooms.
 
 ## What's proved, checked and tested
 The proofs cover the game within one room, and not the connections to it. Nothing proves that the
@@ -116,7 +117,7 @@ code can't crash or hang. That a game's very last turn is recorded and scored is
   person leaves.
 - **No stalling.** A game only waits for someone who's in the room and has something to do. Nothing
   moves a deadline, and a game has at most 21 biddings and turns. That the server runs each room's
-  timer every second is only tested.
+  timer ten times a second is only tested.
 - **Points.** A wall's points are exactly as above, so a player who hasn't left earns some
   just when they keep their bid, and a bolder bid never earns less for the same climb. A score is the
   sum of what the player has earned on this game's walls since they joined. The winners are just

@@ -15,8 +15,8 @@ const output_added = tasks.Notify.new()
 // the text has the answer to the player's own `start`.
 pub data Outbox { text: Text = "", is_last: Bool = false, answers_start: Bool = false }
 
-// A room outlasts its last person by two seconds at most, so the limit on connections, and the pace
-// at which they can be made, bound both tables.
+// A room outlasts its last person by about a second at most, so the limit on connections, and the
+// pace at which they can be made, bound both tables.
 pub type Gym { rooms: Table<Name, Room> = Table(), outboxes: Table<Seat, Outbox> = Table() }
 
 pub shared port Shared = SharedState<Gym>

@@ -43,12 +43,16 @@ fn serve(address: net.Address, set_walls: concurrent fn() -> List<Deal>?) {
   }
 }
 
+// Even an idle server may end a turn this late. A busy one needs the rest of a bot's 3 seconds.
+const timer_interval = 100ms
+
 // Ends the biddings and turns that have run out of time. A bug in one room doesn't stop the others.
 fn keep_time() {
-  while tasks.sleep(1s) is :woke {
-    now = Clock.monotonic()
-    for room_name in shared_state.read(Shared, state => state.due_rooms(now)) {
+  while tasks.sleep(timer_interval) is :woke {
+    for room_name in shared_state.read(Shared, state => state.due_rooms(Clock.monotonic())) {
       tasks.isolated(() => {
+        // Each room reads the clock, or the work on earlier rooms would come off its next turn.
+        now = Clock.monotonic()
         shared_state.change(Shared, (state, tx) => state.tick(edit tx, room_name, now))
       }) catch why {
         Log.line("a room's timer failed: {why}")

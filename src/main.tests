@@ -76,7 +76,7 @@ test "a game goes on to its end though one player hangs up and another goes quie
     _ = send("ann", "start")
     _ = send("ann", "bid 5")
     _ = send("bob", "bid 6")
-    wait(5m + 1s)  // The timers are looked at once a second.
+    wait(5m + 1s)  // A bidding may run up to a second over.
     expect receive("bob").contains("Time's up.\nThe bids: ann 5, bob 6.")
     close("ann")
     wait(1s)

@@ -46,7 +46,7 @@ pub const bidding_time = 5m
 pub const turn_time = 4m
 const warning_time = 30s
 
-// A bot's turn has to last 1 to 3 seconds, and the timer may find it up to a second after this.
+// A bot's turn has to last 1 to 3 seconds, and a busy server may find it well after this.
 const bot_turn_time = 1250ms
 
 // When the bidding or the turn ends, and whether the players have yet to be warned of that.
