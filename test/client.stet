@@ -33,12 +33,8 @@ pub fn ask(edit player: Connection, line: Str, answer: Str) {
 }
 
 // The connection lasts until the task that made it ends.
-pub fn connect(port: net.Port) -> Connection {
-  listener.wrap_outgoing(net.connect("127.0.0.1", port).into_id(), 60s)
-}
-
 pub fn join(port: net.Port, name: Str, room: Str) -> Connection {
-  var player = connect(port)
+  var player = listener.wrap_outgoing(net.connect("127.0.0.1", port).into_id(), 60s)
   ask(edit player, "join {name} {room}", "Welcome")
   player
 }

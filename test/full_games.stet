@@ -6,7 +6,7 @@
 import net
 import tasks
 import server/listener { Connection }
-import ./client { ask, read_to, with_server }
+import ./client { ask, join, read_to, with_server }
 
 const room_count = 40
 const bot_room_count = 100
@@ -21,13 +21,8 @@ fn with_game<R: Owned, E>(
   room: Str,
   play: fn(edit List<Connection>) -> R fails E,
 ) -> R {
-  var sockets = List<net.Conn>(), players = List<Connection>()
-  for seat in 0..seats {
-    sockets.push(net.connect("127.0.0.1", port))
-    players.push(listener.wrap_outgoing(sockets[seat].id(), 60s))
-    ask(edit players[seat], "join p{seat} {room}", "Welcome")
-  }
-
+  var players = List<Connection>()
+  for seat in 0..seats { players.push(join(port, "p{seat}", room)) }
   ask(edit players[0], "start", "starts a game")
   play(edit players)
 }
@@ -76,9 +71,7 @@ fn climb_all(edit players: List<Connection>, all: [Routes]) {
 }
 
 fn play_bots(port: net.Port, room: Str) {
-  socket = net.connect("127.0.0.1", port)
-  var player = listener.wrap_outgoing(socket.id(), 60s)
-  ask(edit player, "join ann {room}", "Welcome")
+  var player = join(port, "ann", room)
   for style in ["bold", "steady", "wary", "wary", "wary"] {
     ask(edit player, "bot {style}", "joins")
   }
