@@ -136,8 +136,8 @@ code can't crash or hang. That a game's very last turn is recorded and scored is
   score, climber, bid and state for everyone there. That it then prints those correctly, and in the
   right order, is only tested.
 - **Seats.** Only your name being taken, six other people, or the room's limit on seating people can
-  keep you from a seat, in that order, and a refusal changes nothing. Counting to that limit is only
-  tested.
+  keep you from a seat. The first of those that applies is the reason given, and a refused `join`
+  changes nothing. Counting to 50, and the limit on seating bots, are only tested.
 - **Bots.** The rules above hold for bots as for people. A room never has bots without a person. A
   bot bids on every wall that it's dealt, unless it leaves, and the bots' bids go behind any person's
   equal one. When the timer ends its turn, it has reached the top or used its bid.
@@ -159,6 +159,7 @@ and that the routes which bids are scored against are the shortest, is only test
 - That a bot's bid is the right number, and that each of its moves is on a shortest way. Its name,
   `unbot`, the order of equal bids among bots, and what's said and how long passes during its turn.
   The referee's games and the twin games have bots too, and test/full_games.stet times their turns.
+- That nobody is promised a next wall during the last one, which the referee checks too.
 - That you hear the news while your `start` waits, and that nothing others type unseats you if you
   read 10 KB a second. src/main.tests and src/gym.tests draw what the others do, and test/floods.stet
   floods the built server.
