@@ -4,28 +4,19 @@ import sim
 import tasks
 import server/scenarios { checkpoint, close, send_sigterm, wait, write_bytes }
 import ./samples { Picture, at, pictures }
-
-fn with_server(scenario: fn()) {
-  scenarios.run(main, settings: ["--listen", "127.0.0.1:8090", "--seed", "1"], scenario)
+import ./scenes/client {
+  exchange, give_up_wall, heron_route, join, listen, place_bids, receive, seat, send, send_each,
+  start_game, with_server,
 }
-
-// Sends a line on the named connection, and returns what arrives within a second.
-fn send(connection: Str, line: Str) -> Text {
-  write_bytes(connection, "{line}\n", 1s).bytes().utf8_lossy()
-}
-
-fn receive(connection: Str) -> Text { write_bytes(connection, "", 1s).bytes().utf8_lossy() }
-
-fn join(name: Str) -> Text { send(name, "join {name}") }
 
 test "players hear who comes and goes, in their own room only" with scenarios {
   with_server(() => {
     expect join("ann").starts_with("Chalk on the Boulder\n")
     expect join("bob").contains("Welcome, bob. Here: ann, bob.")
-    expect send("cat", "join cat cave").contains("Welcome, cat. Here: cat.")
+    expect join("cat cave").contains("Welcome, cat. Here: cat.")
     close("bob")
     expect receive("ann").contains("bob joins.")
-    expect send("cat", "quit") == "Bye.\n"
+    expect send("cat cave", "quit") == "Bye.\n"
     expect receive("ann") == ""
   })
 }
@@ -50,8 +41,8 @@ test "of seven who join at once, six get a seat" with scenarios {
 
 test "when two players start at once, there's one game" with scenarios {
   with_server(() => {
-    names = ["ann", "bob"]
-    for name in names { _ = join(name) }
+    names: List<Text> = ["ann", "bob"]
+    seat(names)
     replies =
       simulate(only: [], () => tasks.map(names, name => send(name, "start") + receive(name)))
     for reply in replies { expect reply.count("=== Wall 1 of 3 ===") == 1 }
@@ -61,8 +52,7 @@ test "when two players start at once, there's one game" with scenarios {
 
 test "players who bid at once all hear the same order" with scenarios {
   with_server(() => {
-    for i in 0..3 { _ = join("p{i}") }
-    _ = send("p0", "start")
+    _ = start_game(["p0", "p1", "p2"])
     replies = simulate(only: [], () => tasks.map_index(3, i => send("p{i}", "bid {12 - i}")))
     for i, reply in replies {
       expect (reply + receive("p{i}")).count("The bids: p2 10, p1 11, p0 12.") == 1
@@ -72,10 +62,8 @@ test "players who bid at once all hear the same order" with scenarios {
 
 test "a game goes on to its end though one player hangs up and another goes quiet" with scenarios {
   with_server(() => {
-    for name in ["ann", "bob", "cat"] { _ = join(name) }
-    _ = send("ann", "start")
-    _ = send("ann", "bid 5")
-    _ = send("bob", "bid 6")
+    _ = start_game(["ann", "bob", "cat"])
+    place_bids([("ann", 5), ("bob", 6)])
     wait(5m + 1s)  // A bidding may run up to a second over.
     expect receive("bob").contains("Time's up.\nThe bids: ann 5, bob 6.")
     close("ann")
@@ -86,21 +74,22 @@ test "a game goes on to its end though one player hangs up and another goes quie
   })
 }
 
-// Seats p0 to p5, and starts their game.
-fn start_full_room() {
-  for i in 0..6 { _ = join("p{i}") }
-  _ = send("p0", "start")
+const six_people: List<Text> = ["p0", "p1", "p2", "p3", "p4", "p5"]
+
+// The first few of them bid 9, 10 and so on, and so climb in seat order.
+fn rising_bids(count: Size) -> List<(Text, Int)> {
+  List.filled_by(count, i => (six_people[i], 9 + i))
 }
 
 test "six who bid and then go quiet are each called in time, and keep their seats" with scenarios {
   with_server(() => {
-    start_full_room()
+    _ = start_game(six_people)
     for number in 1..=3 {
-      for i in 0..6 { _ = send("p{i}", "bid {9 + i}") }
+      place_bids(rising_bids(6))
       for i in 0..6 {
         wait(3m + 50s)
         expect not receive("p0").contains("Time's up.")
-        told = write_bytes("p0", "", 12s).bytes().utf8_lossy()
+        told = exchange("p0", "", 12s)
         expect told.starts_with("Time's up.\np{i} is off the wall.")
         expect told.contains("Game over.") == (number == 3 and i == 5)
       }
@@ -112,11 +101,11 @@ test "six who bid and then go quiet are each called in time, and keep their seat
 
 test "a climber who stops reading holds nobody up" with scenarios {
   with_server(() => {
-    start_full_room()
-    for i in 0..6 { _ = send("p{i}", "bid {9 + i}") }
+    _ = start_game(six_people)
+    place_bids(rising_bids(6))
 
     // The answers come to far more than the connection holds, and the timeout leaves them unread.
-    _ = write_bytes("p0", "{"look\n".repeat(300)}drop\n", 0s)
+    _ = exchange("p0", "{"look\n".repeat(300)}drop\n", 0s)
     wait(1s)
     expect send("p1", "look").ends_with("p0 is on the wall.\n")
     wait(4m)
@@ -126,8 +115,8 @@ test "a climber who stops reading holds nobody up" with scenarios {
 
 test "the last bid and three players leaving at once end the bidding just once" with scenarios {
   with_server(() => {
-    start_full_room()
-    for i in 0..3 { _ = send("p{i}", "bid {9 + i}") }
+    _ = start_game(six_people)
+    place_bids(rising_bids(3))
     lines = [("p0", "quit"), ("p3", "bid 20"), ("p4", "quit"), ("p5", "quit")]
     _ = simulate(only: [], () => tasks.map(lines, ((name, line)) => send(name, line)))
     told = receive("p1")
@@ -145,31 +134,22 @@ test "rivals and watchers are sent the same bytes whatever is done in secret" wi
     ]
 
     heard = secrets.map(((room, bidding, climbing)) => {
-      for name in ["ann", "bob"] { _ = send("{name}-{room}", "join {name} {room}") }
-      _ = send("ann-{room}", "start")
-      var told = send("cat-{room}", "join cat {room}")
-      expect send("ann-{room}", bidding).contains("You bid")
-      for name in ["bob", "cat"] { told += send("{name}-{room}", "look") }
+      _ = start_game(["ann {room}", "bob {room}"])
+      var told = join("cat {room}")
+      expect send("ann {room}", bidding).contains("You bid")
+      for name in ["bob", "cat"] { told += send("{name} {room}", "look") }
 
       // The bids are public from here on.
-      _ = send("bob-{room}", "bid 20")
-      _ = receive("cat-{room}")
-      expect send("ann-{room}", climbing).contains("b3 is greasy!")
-      for name in ["bob", "cat"] { told += send("{name}-{room}", "look") }
-      _ = send("ann-{room}", "drop")
-      told + receive("bob-{room}") + receive("cat-{room}")
+      _ = send("bob {room}", "bid 20")
+      _ = receive("cat {room}")
+      expect send("ann {room}", climbing).contains("b3 is greasy!")
+      for name in ["bob", "cat"] { told += send("{name} {room}", "look") }
+      _ = send("ann {room}", "drop")
+      told + receive("bob {room}") + receive("cat {room}")
     })
 
     expect heard[0] == heard[1] and heard[0].contains("ann is off the wall.")
   })
-}
-
-// On this wall, b3, d2 and f9 are greasy, and c4 and c8 are loose. Ann climbs first.
-fn start_first_wall() {
-  for name in ["ann", "bob"] { _ = join(name) }
-  _ = send("ann", "start")
-  _ = send("ann", "bid 5")
-  _ = send("bob", "bid 6")
 }
 
 fn last_picture(told: Str) -> Picture {
@@ -183,7 +163,8 @@ fn flaws(shown: Picture) -> Text {
 
 test "players and watchers see a finished wall's flaws, even under chalk" with scenarios {
   with_server(() => {
-    start_first_wall()
+    _ = start_game(["ann", "bob"])
+    place_bids([("ann", 5), ("bob", 6)])
     _ = join("cat")
     expect send("ann", "lh b3").contains("b3 is greasy!")
     _ = send("ann", "drop")
@@ -197,7 +178,8 @@ test "players and watchers see a finished wall's flaws, even under chalk" with s
 
 test "a dried hold looks and feels sound until the wall is finished" with scenarios {
   with_server(() => {
-    start_first_wall()
+    _ = start_game(["ann", "bob"])
+    place_bids([("ann", 5), ("bob", 6)])
     _ = send("ann", "lh b3")
     _ = send("ann", "drop")
     expect pictures(receive("bob")).last()?.cell("b3") == "*H"
@@ -210,7 +192,8 @@ test "a dried hold looks and feels sound until the wall is finished" with scenar
 
 test "a finished wall shows the grease that its last climber found" with scenarios {
   with_server(() => {
-    start_first_wall()
+    _ = start_game(["ann", "bob"])
+    place_bids([("ann", 5), ("bob", 6)])
     _ = send("ann", "drop")
     expect send("bob", "lh b3").contains("b3 is greasy!")
     expect last_picture(send("bob", "drop")).cell("b3") == "*H~"
@@ -219,19 +202,16 @@ test "a finished wall shows the grease that its last climber found" with scenari
 
 test "a finished wall shows grease that no hand touched, and a chalked loose hold" with scenarios {
   with_server(() => {
-    start_first_wall()
-    for line in ["lf d2", "lh c4", "drop"] { _ = send("ann", line) }
+    _ = start_game(["ann", "bob"])
+    place_bids([("ann", 5), ("bob", 6)])
+    _ = send_each("ann", ["lf d2", "lh c4", "drop"])
     expect flaws(last_picture(send("bob", "drop"))) == "d2 =~, b3 H~, c4 *=!, c8 U!, f9 ^~"
   })
 }
 
 test "without a seed, two rooms get different walls" with scenarios {
   scenarios.run(main, settings: ["--listen", "127.0.0.1:8090"], () => {
-    briefings = ["cave", "roof"].map(room => {
-      for name in ["ann", "bob"] { _ = send("{name}-{room}", "join {name} {room}") }
-      send("ann-{room}", "start")
-    })
-
+    briefings = ["cave", "roof"].map(room => start_game(["ann {room}", "bob {room}"]))
     expect briefings.all(text => text.contains("=== Wall 1")) and briefings[0] != briefings[1]
   })
 }
@@ -279,7 +259,7 @@ test "someone without a seat is sent away after 5 minutes of silence" with scena
 test "a seat is freed after an hour of silence, whatever its player was sent" with scenarios {
   with_server(() => {
     _ = join("ann")
-    _ = write_bytes("ann", each("", "half a li"), 1s)
+    _ = exchange("ann", each("", "half a li"), 1s)
     wait(30m)
     _ = join("bob")
     wait(29m + 50s)
@@ -291,8 +271,8 @@ test "a seat is freed after an hour of silence, whatever its player was sent" wi
 
 test "a player whose connection is full loses their seat after a minute" with scenarios {
   with_server(() => {
-    for name in ["ann", "bob"] { _ = join(name) }
-    _ = write_bytes("ann", "help\n".repeat(300), 0s)
+    seat(["ann", "bob"])
+    _ = exchange("ann", "help\n".repeat(300), 0s)
     wait(55s)
     expect receive("bob") == ""
     wait(10s)
@@ -310,27 +290,10 @@ test "a shutdown tells the players, and doesn't wait for them" with scenarios {
   })
 }
 
-// Returns what arrives within this time.
-fn listen(connection: Str, time: Duration) -> Text {
-  until = Clock.monotonic() + time
-  var told = ""
-  while Clock.monotonic() < until {
-    told += write_bytes(connection, "", until - Clock.monotonic()).bytes().utf8_lossy()
-  }
-
-  told
-}
-
-// Ann joins, and types these lines. Returns the answer to the last.
-fn ann_types(lines: [Str]) -> Text {
-  var told = join("ann")
-  for line in lines { told = send("ann", line) }
-  told
-}
-
 test "a bot bids after me, climbs within 3 seconds, leaves chalk and scores" with scenarios {
   with_server(() => {
-    expect ann_types(["bot"]) == "bot1 joins, a steady bot.\n"
+    _ = join("ann")
+    expect send("ann", "bot") == "bot1 joins, a steady bot.\n"
     expect not (send("ann", "start") + listen("ann", 10s)).contains("has bid")
     expect send("ann", "bid 14")
       .starts_with("You bid 14.\nbot1 has bid.\nThe bids: bot1 9, ann 14.\n")
@@ -346,7 +309,8 @@ test "a bot bids after me, climbs within 3 seconds, leaves chalk and scores" wit
 
 test "I win a tie with a bot" with scenarios {
   with_server(() => {
-    expect ann_types(["bot", "start", "bid 9"]).contains("The bids: ann 9, bot1 9.")
+    _ = start_game(["ann"], bots: [:steady])
+    expect send("ann", "bid 9").contains("The bids: ann 9, bot1 9.")
     _ = send("ann", "drop")
     expect listen("ann", 3s).contains("bot1 kept a bid of 9 (shortest 7): 8 points.")
   })
@@ -354,7 +318,7 @@ test "I win a tie with a bot" with scenarios {
 
 test "a bold bot is fooled by the wall's looks, and still leaves chalk" with scenarios {
   with_server(() => {
-    _ = ann_types(["bot bold"])
+    seat(["ann"], bots: [:bold])
     _ = join("bob")
     _ = send("ann", "quit")
     _ = send("bob", "start")
@@ -367,14 +331,14 @@ test "a bold bot is fooled by the wall's looks, and still leaves chalk" with sce
 
 test "each style of bot has its own bid" with scenarios {
   with_server(() => {
-    expect ann_types(["bot bold", "bot wary", "bot", "start", "bid 20"])
-      .contains("The bids: bot1 7, bot3 11, bot2 13, ann 20.")
+    _ = start_game(["ann"], bots: [:bold, :wary, :steady])
+    expect send("ann", "bid 20").contains("The bids: bot1 7, bot3 11, bot2 13, ann 20.")
   })
 }
 
 test "bots bid and climb when the time is up, and I'm dealt in on the next wall" with scenarios {
   with_server(() => {
-    _ = ann_types(["bot bold", "bot wary", "bot", "start"])
+    _ = start_game(["ann"], bots: [:bold, :wary, :steady])
     expect listen("ann", 5m - 1s) == "30 seconds left.\n"
     told = listen("ann", 11s)
     expect told.starts_with("Time's up.\nbot1 has bid.\nbot2 has bid.\nbot3 has bid.\n")
@@ -386,7 +350,8 @@ test "bots bid and climb when the time is up, and I'm dealt in on the next wall"
 
 test "a bot that's added during a game waits for the next wall" with scenarios {
   with_server(() => {
-    expect ann_types(["bot", "start", "bot bold", "bid 14"]).contains("The bids: bot1 9, ann 14.")
+    _ = start_game(["ann"], bots: [:steady])
+    expect send_each("ann", ["bot bold", "bid 14"]).contains("The bids: bot1 9, ann 14.")
     _ = listen("ann", 3s)
     wall_2 = send("ann", "drop").cut_text("=== Wall 2 of 3 ===").1 else ""
     expect ["You are the", "bot1 is the", "bot2 is the"].all(who => wall_2.contains(who))
@@ -395,7 +360,8 @@ test "a bot that's added during a game waits for the next wall" with scenarios {
 
 test "when the last person hangs up, the bots and the game go too" with scenarios {
   with_server(() => {
-    expect ann_types(["bot", "bot", "start", "bid 20"]).ends_with("bot1 is on the wall.\n")
+    _ = start_game(["ann"], bots: [:steady, :steady])
+    expect send("ann", "bid 20").ends_with("bot1 is on the wall.\n")
     close("ann")
     expect send("again", "join ann").contains("Welcome, ann. Here: ann.\n")
     expect listen("again", 10s) == ""
@@ -405,7 +371,7 @@ test "when the last person hangs up, the bots and the game go too" with scenario
 
 test "bots can win, and stay for the next game" with scenarios {
   with_server(() => {
-    _ = ann_types(["bot wary", "start"])
+    _ = start_game(["ann"], bots: [:wary])
     expect listen("ann", 16m).contains("Game over. bot1 wins!")
     _ = send("ann", "start")
     expect send("ann", "bid 14").contains("The bids: bot1 11, ann 14.")
@@ -414,7 +380,8 @@ test "bots can win, and stay for the next game" with scenarios {
 
 test "a person takes the newest bot's seat, unless their name is taken" with scenarios {
   with_server(() => {
-    expect ann_types(List.filled(5, "bot")) == "bot5 joins, a steady bot.\n"
+    seat(["ann"], bots: [:steady; 4])
+    expect send("ann", "bot") == "bot5 joins, a steady bot.\n"
     expect send("ann", "bot") == "The room is full.\n"
     for name in ["ann", "bot5"] {
       expect send("other", "join {name}").ends_with("That name is taken in this room.\n")
@@ -428,7 +395,7 @@ test "a person takes the newest bot's seat, unless their name is taken" with sce
 
 test "a bot gives up its seat even on the wall, and the next climber is called" with scenarios {
   with_server(() => {
-    _ = ann_types(["bot wary", "bot wary", "bot wary", "bot wary", "bot bold", "start"])
+    _ = start_game(["ann"], bots: [:wary, :wary, :wary, :wary, :bold])
     expect send("ann", "bid 20").ends_with("bot5 is on the wall.\n")
     expect join("bob").ends_with("You'll be dealt in on the next wall.\n")
     told = receive("ann")
@@ -440,7 +407,8 @@ test "a bot gives up its seat even on the wall, and the next climber is called" 
 
 test "of six who join a game with five bots at once, five get a seat" with scenarios {
   with_server(() => {
-    _ = ann_types(["bot", "bot", "bot", "bot", "bot", "start", "bid 20"])
+    _ = start_game(["ann"], bots: [:steady; 5])
+    _ = send("ann", "bid 20")
     replies = simulate(only: [], () => tasks.map_index(6, i => join("p{i}")))
     expect replies.count(reply => reply.contains("Welcome")) == 5
     expect replies.count(reply => reply.contains("That room is full.")) == 1
@@ -451,13 +419,13 @@ test "of six who join a game with five bots at once, five get a seat" with scena
 
 test "unbot only removes a bot, and only between games" with scenarios {
   with_server(() => {
-    for name in ["ann", "bot1"] { _ = join(name) }
+    seat(["ann", "bot1"])
     _ = receive("ann")
     expect send("ann", "bot wary") == "bot2 joins, a wary bot.\n"
     expect send("ann", "unbot bot1") == "bot1 isn't a bot here.\n"
     expect send("ann", "unbot bot2") == "bot2 leaves.\n"
     expect receive("bot1") == "bot2 joins, a wary bot.\nbot2 leaves.\n"
-    for line in ["bot", "start"] { _ = send("ann", line) }
+    _ = send_each("ann", ["bot", "start"])
     expect send("ann", "unbot bot2") == "Bots stay until the game is over.\n"
     for name in ["ann", "bot1", "bot3"] {
       expect send("ann", "unbot {name}") == "{name} isn't a bot here.\n"
@@ -468,8 +436,8 @@ test "unbot only removes a bot, and only between games" with scenarios {
 test "a bot's name is used again, and the newest bot is the last to have been added"
     with scenarios {
   with_server(() => {
-    expect ann_types(["bot", "bot", "bot", "bot", "bot", "unbot bot2", "bot bold"])
-      == "bot2 joins, a bold bot.\n"
+    seat(["ann"], bots: [:steady; 5])
+    expect send_each("ann", ["unbot bot2", "bot bold"]) == "bot2 joins, a bold bot.\n"
     _ = join("bob")
     expect receive("ann") == "bot2 leaves.\nbob joins.\n"
   })
@@ -491,25 +459,19 @@ fn expect_who(name: Str, lines: [Str]) {
   expect send(name, "who") == "{lines.join("\n")}\n"
 }
 
-// Seats these people, and the first starts their game.
-fn start_with(names: [Str]) {
-  for name in names { _ = join(name) }
-  _ = send(names[0], "start")
-}
-
 test "who needs a seat, gives just the names between games, and is in the help" with scenarios {
   with_server(() => {
     expect send("ann", "help").contains("\n  who  ")
     hint = send("ann", "look")
     expect hint.starts_with("Type: join NAME") and send("ann", "who") == hint
-    _ = ann_types(["bot wary"])
+    seat(["ann"], bots: [:wary])
     expect_who("ann", ["No game is under way.", "ann", "bot1 (wary bot)"])
   })
 }
 
 test "only the one who asks gets the answer to who" with scenarios {
   with_server(() => {
-    start_with(["ann", "bob"])
+    _ = start_game(["ann", "bob"])
     expect_who("bob", [
       "Wall 1 of 3.",
       "ann, the gecko: 0 points, yet to bid.",
@@ -522,9 +484,8 @@ test "only the one who asks gets the answer to who" with scenarios {
 
 test "who shows no bid but my own, and not their order, until the bidding is over" with scenarios {
   with_server(() => {
-    start_with(["ann", "bob", "cat"])
-    _ = send("cat", "bid 8")
-    _ = send("bob", "bid 12")
+    _ = start_game(["ann", "bob", "cat"])
+    place_bids([("cat", 8), ("bob", 12)])
     expect_who("bob", [
       "Wall 1 of 3.",
       "bob, the heron: 0 points, bid 12, waiting.",
@@ -545,7 +506,8 @@ test "who shows no bid but my own, and not their order, until the bidding is ove
 
 test "who costs no move, and counts a wall's points once it's finished" with scenarios {
   with_server(() => {
-    _ = ann_types(["bot", "start", "bid 14"])
+    _ = start_game(["ann"], bots: [:steady])
+    _ = send("ann", "bid 14")
     _ = listen("ann", 3s)
     expect_who("ann", [
       "Wall 1 of 3.",
@@ -565,8 +527,8 @@ test "who costs no move, and counts a wall's points once it's finished" with sce
 
 test "who gives newcomers the climbing order, even one who has climbed and left" with scenarios {
   with_server(() => {
-    start_with(["ann", "bob", "cat"])
-    for (name, moves) in [("cat", 12), ("ann", 12), ("bob", 8)] { _ = send(name, "bid {moves}") }
+    _ = start_game(["ann", "bob", "cat"])
+    place_bids([("cat", 12), ("ann", 12), ("bob", 8)])
     _ = join("dan")
     expect_who("dan", [
       "Wall 1 of 3.",
@@ -576,7 +538,7 @@ test "who gives newcomers the climbing order, even one who has climbed and left"
       "dan: 0 points, watching.",
     ])
 
-    for line in ["drop", "quit"] { _ = send("bob", line) }
+    _ = send_each("bob", ["drop", "quit"])
     _ = send("again", "join bob")
     expect_who("again", [
       "Wall 1 of 3.",
@@ -590,9 +552,8 @@ test "who gives newcomers the climbing order, even one who has climbed and left"
 
 test "who gains me no time to bid, and then says that I'm sitting out" with scenarios {
   with_server(() => {
-    start_with(["ann", "bob", "cat"])
-    _ = send("bob", "bid 11")
-    _ = send("cat", "bid 10")
+    _ = start_game(["ann", "bob", "cat"])
+    place_bids([("bob", 11), ("cat", 10)])
     wait(4m + 50s)
     expect send("ann", "who").contains("ann, the gecko: 0 points, yet to bid.")
     wait(11s)
@@ -607,14 +568,10 @@ test "who gains me no time to bid, and then says that I'm sitting out" with scen
 
 test "who says 1 point, and not 1 points" with scenarios {
   with_server(() => {
-    start_with(["ann", "bob"])
-    _ = send("ann", "bid 1")
-    _ = send("bob", "bid 30")
+    _ = start_game(["ann", "bob"])
+    place_bids([("ann", 1), ("bob", 30)])
     _ = send("ann", "drop")
-    for move in ["lf b2", "rf c2", "lh d7", "rh a6", "lf b5", "rf d5", "rh b10"] {
-      _ = send("bob", move)
-    }
-
+    _ = send_each("bob", heron_route)
     expect_who("bob", [
       "Wall 2 of 3.",
       "ann, the marten: 0 points, yet to bid.",
@@ -626,9 +583,8 @@ test "who says 1 point, and not 1 points" with scenarios {
 test "who, asked as the last bid is made, shows the bids only after they're announced"
     with scenarios {
   with_server(() => {
-    start_with(["ann", "bob", "cat"])
-    _ = send("ann", "bid 12")
-    _ = send("bob", "bid 11")
+    _ = start_game(["ann", "bob", "cat"])
+    place_bids([("ann", 12), ("bob", 11)])
     _ = receive("ann")
     lines = [("ann", "who"), ("cat", "bid 10")]
     replies = simulate(only: [], () => tasks.map(lines, ((name, line)) => send(name, line)))
@@ -661,7 +617,7 @@ fn with_slow_start(delay: Duration, scenario: fn()) {
 // Sends a line for this player in two rooms at once. Returns the replies.
 fn send_in_both_rooms(name: Str, line: Str) -> List<Text> {
   tasks.map(["cave", "roof"], place => {
-    send("{name}-{place}", if line == "join" { "join {name} {place}" } else { line })
+    send("{name} {place}", if line == "join" { "join {name} {place}" } else { line })
   })
 }
 
@@ -677,19 +633,19 @@ test "however long my start waits, I hear the news just as if I hadn't typed it"
 
     // She may have typed more, or be halfway through a line.
     later = ["", "who\nlook\n", "wh"][rng.below(3)]
-    expect write_bytes("ann-cave", "start\n{later}", 10s).bytes().is_empty()
+    expect exchange("ann cave", "start\n{later}", 10s) == ""
     for _ in 0..rng.between(1, 20) {
       name = "p{rng.below(3)}"
       match rng.below(8) {
         0 => {
           _ = send_in_both_rooms(name, "")  // Only a connection that's open can be closed.
-          for place in ["cave", "roof"] { close("{name}-{place}") }
+          for place in ["cave", "roof"] { close("{name} {place}") }
         }
         1 | 2 => wait(2m)
         else => _ = send_in_both_rooms(name, lines[rng.below(lines.size)])
       }
 
-      heard = tasks.map(["ann-cave", "ann-roof"], receive)
+      heard = tasks.map(["ann cave", "ann roof"], receive)
       expect heard[0] == heard[1]
     }
   })
@@ -697,7 +653,7 @@ test "however long my start waits, I hear the news just as if I hadn't typed it"
 
 test "a start that waits is answered once, and before my later lines" with scenarios {
   with_slow_start(1m, () => {
-    for name in ["ann", "bob"] { _ = join(name) }
+    seat(["ann", "bob"])
     _ = send("ann", "start\nbid 5")
     wait(10s)
     is_overtaken = each(true, false)
@@ -718,8 +674,7 @@ test "a start that waits is answered once, and before my later lines" with scena
 test "someone who hangs up while their start waits is gone once news can't reach them"
     with scenarios {
   with_slow_start(1m, () => {
-    for name in ["ann", "bob"] { _ = join(name) }
-    _ = send("ann", "start")
+    _ = start_game(["ann", "bob"])
     close("ann")
     told = send("bob", "bot") + send("bob", "bot") + listen("bob", 2m)
     expect told.contains("ann leaves.") and not told.contains("starts a game.")
@@ -728,7 +683,7 @@ test "someone who hangs up while their start waits is gone once news can't reach
 
 test "a shutdown answers a start that's still waiting" with scenarios {
   with_slow_start(1m, () => {
-    expect ann_types(["bot", "start"]) == ""
+    expect start_game(["ann"], bots: [:steady]) == ""
     send_sigterm()
     expect receive("ann")
       == "The server can't set walls just now. Try again.\nThe server is shutting down.\n"
@@ -739,11 +694,12 @@ const too_busy = "This room is too busy. Try again in a second.\n"
 
 test "a room seats 50 bots a second, which holds back no person and no other room" with scenarios {
   with_server(() => {
-    _ = send("cat", "join cat cave")
-    expect ann_types(["{"bot\nunbot bot1\n".repeat(50)}bot"])
+    _ = join("cat cave")
+    _ = join("ann")
+    expect send("ann", "{"bot\nunbot bot1\n".repeat(50)}bot")
       == "bot1 joins, a steady bot.\nbot1 leaves.\n".repeat(50) + too_busy
     expect join("bob").contains("Welcome, bob. Here: ann, bob.")
-    expect send("cat", "bot") == "bot1 joins, a steady bot.\n"
+    expect send("cat cave", "bot") == "bot1 joins, a steady bot.\n"
     expect send("ann", "bot") == "bob joins.\n{too_busy}"
     expect receive("bob") == ""
     expect send("ann", "bot") == "bot1 joins, a steady bot.\n"
@@ -771,13 +727,9 @@ test "of 60 who come and go at once, 50 get a seat, and whoever is refused can t
 
 test "a rehearsal ends at the top, until I undo its last move" with scenarios {
   with_server(() => {
-    start_with(["bob", "ann"])
-    for move in ["lf b2", "rf c2", "lh d7", "rh a6", "lf b5", "rf d5"] {
-      _ = send("ann", "try {move}")
-    }
-
+    _ = start_game(["bob", "ann"])
     topped = "Rehearsed: 7 moves to the top, if the holds are as they look.\n"
-    expect send("ann", "try rh b10").ends_with(topped)
+    expect send_each("ann", heron_route.map(move => "try {move}")).ends_with(topped)
     for move in ["lh c8", "rh c8", "lh a10"] {
       expect send("ann", "try {move}")
         == "Your plan already reaches the top. To change it, type: undo\n"
@@ -786,23 +738,16 @@ test "a rehearsal ends at the top, until I undo its last move" with scenarios {
     expect send("ann", "undo").ends_with("Rehearsed: 6 moves so far.\n")
     expect send("ann", "try rh b10").ends_with(topped)
 
-    _ = send("bob", "bid 20")
-    _ = send("ann", "bid 7")
+    place_bids([("bob", 20), ("ann", 7)])
     expect send("ann", "try lh c8").starts_with("It's too late to rehearse.")
   })
 }
 
 const on_last_wall = "A game is on its last wall. You'll be dealt in on the next game.\n"
 
-// Each of these people bids, and then they drop in turn.
-fn give_up_wall(bids: [(Str, Int)]) {
-  for (name, moves) in bids { _ = send(name, "bid {moves}") }
-  for (name, _) in bids { _ = send(name, "drop") }
-}
-
 test "someone who joins on the last wall is promised the next game, and gets it" with scenarios {
   with_server(() => {
-    start_with(["ann", "bob"])
+    _ = start_game(["ann", "bob"])
     give_up_wall([("ann", 1), ("bob", 2)])
     expect join("dan").ends_with("A game is under way. You'll be dealt in on the next wall.\n")
     _ = send("dan", "quit")
@@ -820,9 +765,8 @@ test "someone who joins on the last wall is promised the next game, and gets it"
 
 test "if taking a bot's seat brings on the last wall, I'm promised the next game" with scenarios {
   with_server(() => {
-    bids: List<(Str, Int)> = [("ann", 1), ("bob", 1), ("cat", 1), ("dan", 1), ("eve", 1)]
-    for (name, _) in bids { _ = join(name) }
-    _ = send("ann", "bot\nstart")
+    bids: List<(Text, Int)> = [("ann", 1), ("bob", 1), ("cat", 1), ("dan", 1), ("eve", 1)]
+    _ = start_game(bids.map(bid => bid.0), bots: [:steady])
     give_up_wall(bids)
     wait(3s)
     give_up_wall(bids)
@@ -837,12 +781,12 @@ test "whenever a bot's turn begins, the timer leaves half of its 3 seconds for a
 ) with scenarios {
   var rng = random.new(seed)
   with_server(() => {
-    _ = ann_types(["{"bot\n".repeat(5)}start"])
+    _ = start_game(["ann"], bots: [:steady; 5])
     wait(1ms * rng.below(1000))
     expect send("ann", "bid 99").ends_with("is on the wall.\n")
     for _ in 0..5 {
       began = Clock.monotonic()
-      expect write_bytes("ann", "", 3s).bytes().utf8_lossy().count("is off the wall.") == 1
+      expect exchange("ann", "", 3s).count("is off the wall.") == 1
       took = Clock.monotonic() - began
       expect took >= 1s and took <= 1500ms
     }
