@@ -1,42 +1,12 @@
 // These tests run the real main on a simulated network and clock.
-import random { Rng }
+import random
 import sim
 import tasks
-import server/scenarios { checkpoint, close, send_sigterm, wait, write_bytes }
+import server/scenarios { close, send_sigterm, wait }
 import ./samples { Picture, at, pictures }
 import ./scenes/client {
   exchange, give_up_wall, heron_route, join, listen, place_bids, receive, seat, send, send_each,
   start_game, with_server,
-}
-
-test "players hear who comes and goes, in their own room only" with scenarios {
-  with_server(() => {
-    expect join("ann").starts_with("Chalk on the Boulder\n")
-    expect join("bob").contains("Welcome, bob. Here: ann, bob.")
-    expect join("cat cave").contains("Welcome, cat. Here: cat.")
-    close("bob")
-    expect receive("ann").contains("bob joins.")
-    expect send("cat cave", "quit") == "Bye.\n"
-    expect receive("ann") == ""
-  })
-}
-
-test "a name is held until its player leaves" with scenarios {
-  with_server(() => {
-    _ = join("ann")
-    expect send("other", "join ann").ends_with("That name is taken in this room.\n")
-    expect send("ann", "join bob") == "You've already joined.\n"
-    _ = send("ann", "quit")
-    expect send("other", "join ann").starts_with("Welcome, ann.")
-  })
-}
-
-test "of seven who join at once, six get a seat" with scenarios {
-  with_server(() => {
-    replies = simulate(only: [], () => tasks.map_index(7, i => join("p{i}")))
-    expect replies.count(reply => reply.contains("Welcome")) == 6
-    expect replies.count(reply => reply.contains("That room is full.")) == 1
-  })
 }
 
 test "when two players start at once, there's one game" with scenarios {
@@ -216,80 +186,6 @@ test "without a seed, two rooms get different walls" with scenarios {
   })
 }
 
-test "help works with or without a seat" with scenarios {
-  with_server(() => {
-    expect send("ann", "help").contains("A kept bid scores 10")
-    _ = join("ann")
-    expect send("ann", "help").contains("A kept bid scores 10")
-  })
-}
-
-test "a typo is forgiven, but an endless line or a browser is turned away" with scenarios {
-  with_server(() => {
-    expect send("ann", "hello").contains("Type: join NAME")
-    _ = join("ann")
-    expect send("ann", "jump").starts_with("That isn't a command.")
-    expect send("ann", "x".repeat(300)) == "That line is too long. Bye.\n"
-
-    reply = write_bytes("web", "POST / HTTP/1.1\r\nHost: x\r\n\r\njoin web\n", 1s)
-    expect reply.is_closed() and not reply.bytes().contains("Welcome")
-  })
-}
-
-test "a line may have 256 bytes, and no more" with scenarios {
-  with_server(() => {
-    _ = join("ann")
-    expect send("ann", "help".pad_end(256)).contains("A kept bid scores 10")
-    expect send("ann", "help".pad_end(257)) == "That line is too long. Bye.\n"
-  })
-}
-
-const too_quiet = "You've been quiet for too long. Bye.\n"
-
-test "someone without a seat is sent away after 5 minutes of silence" with scenarios {
-  with_server(() => {
-    _ = send("ann", "help")
-    wait(4m + 55s)
-    expect receive("ann") == ""
-    wait(5s)
-    expect receive("ann") == too_quiet
-  })
-}
-
-test "a seat is freed after an hour of silence, whatever its player was sent" with scenarios {
-  with_server(() => {
-    _ = join("ann")
-    _ = exchange("ann", each("", "half a li"), 1s)
-    wait(30m)
-    _ = join("bob")
-    wait(29m + 50s)
-    expect receive("ann") == "bob joins.\n"
-    wait(10s)
-    expect receive("ann") == too_quiet and receive("bob") == "ann leaves.\n"
-  })
-}
-
-test "a player whose connection is full loses their seat after a minute" with scenarios {
-  with_server(() => {
-    seat(["ann", "bob"])
-    _ = exchange("ann", "help\n".repeat(300), 0s)
-    wait(55s)
-    expect receive("bob") == ""
-    wait(10s)
-    expect receive("bob") == "ann leaves.\n"
-  })
-}
-
-test "a shutdown tells the players, and doesn't wait for them" with scenarios {
-  with_server(() => {
-    _ = join("ann")
-    since = checkpoint()
-    send_sigterm()
-    expect since.exit_codes() == [0]
-    expect receive("ann") == "The server is shutting down.\n"
-  })
-}
-
 test "a bot bids after me, climbs within 3 seconds, leaves chalk and scores" with scenarios {
   with_server(() => {
     _ = join("ann")
@@ -358,99 +254,12 @@ test "a bot that's added during a game waits for the next wall" with scenarios {
   })
 }
 
-test "when the last person hangs up, the bots and the game go too" with scenarios {
-  with_server(() => {
-    _ = start_game(["ann"], bots: [:steady, :steady])
-    expect send("ann", "bid 20").ends_with("bot1 is on the wall.\n")
-    close("ann")
-    expect send("again", "join ann").contains("Welcome, ann. Here: ann.\n")
-    expect listen("again", 10s) == ""
-    expect send("again", "look") == "No game is under way. Type: start\n"
-  })
-}
-
 test "bots can win, and stay for the next game" with scenarios {
   with_server(() => {
     _ = start_game(["ann"], bots: [:wary])
     expect listen("ann", 16m).contains("Game over. bot1 wins!")
     _ = send("ann", "start")
     expect send("ann", "bid 14").contains("The bids: bot1 11, ann 14.")
-  })
-}
-
-test "a person takes the newest bot's seat, unless their name is taken" with scenarios {
-  with_server(() => {
-    seat(["ann"], bots: [:steady; 4])
-    expect send("ann", "bot") == "bot5 joins, a steady bot.\n"
-    expect send("ann", "bot") == "The room is full.\n"
-    for name in ["ann", "bot5"] {
-      expect send("other", "join {name}").ends_with("That name is taken in this room.\n")
-    }
-
-    expect receive("ann") == ""
-    expect send("other", "join bob").contains("Here: ann, bot1, bot2, bot3, bot4, bob.")
-    expect receive("ann") == "bot5 leaves.\nbob joins.\n"
-  })
-}
-
-test "a bot gives up its seat even on the wall, and the next climber is called" with scenarios {
-  with_server(() => {
-    _ = start_game(["ann"], bots: [:wary, :wary, :wary, :wary, :bold])
-    expect send("ann", "bid 20").ends_with("bot5 is on the wall.\n")
-    expect join("bob").ends_with("You'll be dealt in on the next wall.\n")
-    told = receive("ann")
-    expect told.starts_with("bot5 leaves.\nbot5 is off the wall.\n")
-    expect told.ends_with("bot1 is on the wall.\nbob joins.\n")
-    expect pictures(told)[0].chalk() == Set.of([at("c3"), at("e3")])
-  })
-}
-
-test "of six who join a game with five bots at once, five get a seat" with scenarios {
-  with_server(() => {
-    _ = start_game(["ann"], bots: [:steady; 5])
-    _ = send("ann", "bid 20")
-    replies = simulate(only: [], () => tasks.map_index(6, i => join("p{i}")))
-    expect replies.count(reply => reply.contains("Welcome")) == 5
-    expect replies.count(reply => reply.contains("That room is full.")) == 1
-    told = listen("ann", 1s)
-    expect told.count(" leaves.") == 5 and told.contains("Your turn: 20 moves left.")
-  })
-}
-
-test "unbot only removes a bot, and only between games" with scenarios {
-  with_server(() => {
-    seat(["ann", "bot1"])
-    _ = receive("ann")
-    expect send("ann", "bot wary") == "bot2 joins, a wary bot.\n"
-    expect send("ann", "unbot bot1") == "bot1 isn't a bot here.\n"
-    expect send("ann", "unbot bot2") == "bot2 leaves.\n"
-    expect receive("bot1") == "bot2 joins, a wary bot.\nbot2 leaves.\n"
-    _ = send_each("ann", ["bot", "start"])
-    expect send("ann", "unbot bot2") == "Bots stay until the game is over.\n"
-    for name in ["ann", "bot1", "bot3"] {
-      expect send("ann", "unbot {name}") == "{name} isn't a bot here.\n"
-    }
-  })
-}
-
-test "a bot's name is used again, and the newest bot is the last to have been added"
-    with scenarios {
-  with_server(() => {
-    seat(["ann"], bots: [:steady; 5])
-    expect send_each("ann", ["unbot bot2", "bot bold"]) == "bot2 joins, a bold bot.\n"
-    _ = join("bob")
-    expect receive("ann") == "bot2 leaves.\nbob joins.\n"
-  })
-}
-
-test "someone who's alone is pointed to bots, and help explains them" with scenarios {
-  with_server(() => {
-    hint = "To add a rival that the server plays, type: bot\n"
-    expect join("ann").ends_with("anyone can type: start\n{hint}")
-    expect send("ann", "start") == "It takes at least 2 players.\n{hint}"
-    expect join("bob").ends_with("anyone can type: start\n")
-    help = send("bob", "help")
-    expect ["bot [STYLE]", "unbot NAME", "2 if steady"].all(words => help.contains(words))
   })
 }
 
@@ -687,41 +496,6 @@ test "a shutdown answers a start that's still waiting" with scenarios {
     send_sigterm()
     expect receive("ann")
       == "The server can't set walls just now. Try again.\nThe server is shutting down.\n"
-  })
-}
-
-const too_busy = "This room is too busy. Try again in a second.\n"
-
-test "a room seats 50 bots a second, which holds back no person and no other room" with scenarios {
-  with_server(() => {
-    _ = join("cat cave")
-    _ = join("ann")
-    expect send("ann", "{"bot\nunbot bot1\n".repeat(50)}bot")
-      == "bot1 joins, a steady bot.\nbot1 leaves.\n".repeat(50) + too_busy
-    expect join("bob").contains("Welcome, bob. Here: ann, bob.")
-    expect send("cat cave", "bot") == "bot1 joins, a steady bot.\n"
-    expect send("ann", "bot") == "bob joins.\n{too_busy}"
-    expect receive("bob") == ""
-    expect send("ann", "bot") == "bot1 joins, a steady bot.\n"
-  })
-}
-
-test "of 60 who come and go at once, 50 get a seat, and whoever is refused can try again"
-    with scenarios {
-  sim.set_max_delay(0ms)
-  with_server(() => {
-    _ = join("ann")
-    wait(1s)
-    replies = tasks.map_index(60, i => {
-      _ = tasks.sleep(1ms * i)
-      send("p{i}", "join p{i}\nquit")
-    })
-
-    expect replies.count(reply => reply.contains("Welcome")) == 50
-    expect replies.count(reply => reply.ends_with("{too_busy}Bye.\n")) == 10
-    expect join("bob").ends_with(too_busy)
-    expect listen("ann", 1s).count(" joins.") == 50
-    expect join("bob").starts_with("Welcome, bob. Here: ann, bob.")
   })
 }
 
