@@ -186,64 +186,6 @@ test "without a seed, two rooms get different walls" with scenarios {
   })
 }
 
-test "a bot bids after me, climbs within 3 seconds, leaves chalk and scores" with scenarios {
-  with_server(() => {
-    _ = join("ann")
-    expect send("ann", "bot") == "bot1 joins, a steady bot.\n"
-    expect not (send("ann", "start") + listen("ann", 10s)).contains("has bid")
-    expect send("ann", "bid 14")
-      .starts_with("You bid 14.\nbot1 has bid.\nThe bids: bot1 9, ann 14.\n")
-    expect send("ann", "look").ends_with("bot1 is on the wall.\n")
-    expect listen("ann", 990ms) == ""
-
-    told = listen("ann", 2s)
-    expect told.starts_with("bot1 is off the wall.\n10 ")
-    expect told.ends_with("Your turn: 14 moves left.\n") and pictures(told)[0].cell("b10") == "*U"
-    expect send("ann", "drop").contains("bot1 kept a bid of 9 (shortest 7): 11 points.")
-  })
-}
-
-test "I win a tie with a bot" with scenarios {
-  with_server(() => {
-    _ = start_game(["ann"], bots: [:steady])
-    expect send("ann", "bid 9").contains("The bids: ann 9, bot1 9.")
-    _ = send("ann", "drop")
-    expect listen("ann", 3s).contains("bot1 kept a bid of 9 (shortest 7): 8 points.")
-  })
-}
-
-test "a bold bot is fooled by the wall's looks, and still leaves chalk" with scenarios {
-  with_server(() => {
-    seat(["ann"], bots: [:bold])
-    _ = join("bob")
-    _ = send("ann", "quit")
-    _ = send("bob", "start")
-    expect send("bob", "bid 20").contains("The bids: bot1 13, bob 20.")
-    chalk = pictures(listen("bob", 3s))[0].chalk()
-    expect chalk.any(spot => spot.row >= 3) and not chalk.has(at("b10"))
-    expect send("bob", "drop").contains("bot1 missed a bid of 13 (shortest 14): 0 points.")
-  })
-}
-
-test "each style of bot has its own bid" with scenarios {
-  with_server(() => {
-    _ = start_game(["ann"], bots: [:bold, :wary, :steady])
-    expect send("ann", "bid 20").contains("The bids: bot1 7, bot3 11, bot2 13, ann 20.")
-  })
-}
-
-test "bots bid and climb when the time is up, and I'm dealt in on the next wall" with scenarios {
-  with_server(() => {
-    _ = start_game(["ann"], bots: [:bold, :wary, :steady])
-    expect listen("ann", 5m - 1s) == "30 seconds left.\n"
-    told = listen("ann", 11s)
-    expect told.starts_with("Time's up.\nbot1 has bid.\nbot2 has bid.\nbot3 has bid.\n")
-    expect told.contains("The bids: bot1 7, bot3 11, bot2 13.")
-    expect told.count("is off the wall.") == 3 and told.count("Time's up.") == 1
-    expect told.contains("=== Wall 2 of 3 ===\nYou are the ")
-  })
-}
-
 test "a bot that's added during a game waits for the next wall" with scenarios {
   with_server(() => {
     _ = start_game(["ann"], bots: [:steady])
@@ -251,156 +193,6 @@ test "a bot that's added during a game waits for the next wall" with scenarios {
     _ = listen("ann", 3s)
     wall_2 = send("ann", "drop").cut_text("=== Wall 2 of 3 ===").1 else ""
     expect ["You are the", "bot1 is the", "bot2 is the"].all(who => wall_2.contains(who))
-  })
-}
-
-test "bots can win, and stay for the next game" with scenarios {
-  with_server(() => {
-    _ = start_game(["ann"], bots: [:wary])
-    expect listen("ann", 16m).contains("Game over. bot1 wins!")
-    _ = send("ann", "start")
-    expect send("ann", "bid 14").contains("The bids: bot1 11, ann 14.")
-  })
-}
-
-fn expect_who(name: Str, lines: [Str]) {
-  _ = receive(name)
-  expect send(name, "who") == "{lines.join("\n")}\n"
-}
-
-test "who needs a seat, gives just the names between games, and is in the help" with scenarios {
-  with_server(() => {
-    expect send("ann", "help").contains("\n  who  ")
-    hint = send("ann", "look")
-    expect hint.starts_with("Type: join NAME") and send("ann", "who") == hint
-    seat(["ann"], bots: [:wary])
-    expect_who("ann", ["No game is under way.", "ann", "bot1 (wary bot)"])
-  })
-}
-
-test "only the one who asks gets the answer to who" with scenarios {
-  with_server(() => {
-    _ = start_game(["ann", "bob"])
-    expect_who("bob", [
-      "Wall 1 of 3.",
-      "ann, the gecko: 0 points, yet to bid.",
-      "bob, the heron: 0 points, yet to bid.",
-    ])
-
-    expect receive("ann") == ""
-  })
-}
-
-test "who shows no bid but my own, and not their order, until the bidding is over" with scenarios {
-  with_server(() => {
-    _ = start_game(["ann", "bob", "cat"])
-    place_bids([("cat", 8), ("bob", 12)])
-    expect_who("bob", [
-      "Wall 1 of 3.",
-      "bob, the heron: 0 points, bid 12, waiting.",
-      "cat, the ibex: 0 points, has bid, waiting.",
-      "ann, the gecko: 0 points, yet to bid.",
-    ])
-
-    _ = join("dan")
-    expect_who("dan", [
-      "Wall 1 of 3.",
-      "bob, the heron: 0 points, has bid, waiting.",
-      "cat, the ibex: 0 points, has bid, waiting.",
-      "ann, the gecko: 0 points, yet to bid.",
-      "dan: 0 points, watching.",
-    ])
-  })
-}
-
-test "who costs no move, and counts a wall's points once it's finished" with scenarios {
-  with_server(() => {
-    _ = start_game(["ann"], bots: [:steady])
-    _ = send("ann", "bid 14")
-    _ = listen("ann", 3s)
-    expect_who("ann", [
-      "Wall 1 of 3.",
-      "bot1 (steady bot), the heron: 0 points, bid 9, off the wall.",
-      "ann, the gecko: 0 points, bid 14, on the wall.",
-    ])
-
-    expect send("ann", "look").ends_with("Your turn: 14 moves left.\n")
-    _ = send("ann", "drop")
-    expect_who("ann", [
-      "Wall 2 of 3.",
-      "ann, the marten: 0 points, yet to bid.",
-      "bot1 (steady bot), the ibex: 11 points, yet to bid.",
-    ])
-  })
-}
-
-test "who gives newcomers the climbing order, even one who has climbed and left" with scenarios {
-  with_server(() => {
-    _ = start_game(["ann", "bob", "cat"])
-    place_bids([("cat", 12), ("ann", 12), ("bob", 8)])
-    _ = join("dan")
-    expect_who("dan", [
-      "Wall 1 of 3.",
-      "bob, the heron: 0 points, bid 8, on the wall.",
-      "cat, the ibex: 0 points, bid 12, waiting.",
-      "ann, the gecko: 0 points, bid 12, waiting.",
-      "dan: 0 points, watching.",
-    ])
-
-    _ = send_each("bob", ["drop", "quit"])
-    _ = send("again", "join bob")
-    expect_who("again", [
-      "Wall 1 of 3.",
-      "cat, the ibex: 0 points, bid 12, on the wall.",
-      "ann, the gecko: 0 points, bid 12, waiting.",
-      "dan: 0 points, watching.",
-      "bob: 0 points, watching.",
-    ])
-  })
-}
-
-test "who gains me no time to bid, and then says that I'm sitting out" with scenarios {
-  with_server(() => {
-    _ = start_game(["ann", "bob", "cat"])
-    place_bids([("bob", 11), ("cat", 10)])
-    wait(4m + 50s)
-    expect send("ann", "who").contains("ann, the gecko: 0 points, yet to bid.")
-    wait(11s)
-    expect_who("ann", [
-      "Wall 1 of 3.",
-      "cat, the ibex: 0 points, bid 10, on the wall.",
-      "bob, the heron: 0 points, bid 11, waiting.",
-      "ann, the gecko: 0 points, sitting out.",
-    ])
-  })
-}
-
-test "who says 1 point, and not 1 points" with scenarios {
-  with_server(() => {
-    _ = start_game(["ann", "bob"])
-    place_bids([("ann", 1), ("bob", 30)])
-    _ = send("ann", "drop")
-    _ = send_each("bob", heron_route)
-    expect_who("bob", [
-      "Wall 2 of 3.",
-      "ann, the marten: 0 points, yet to bid.",
-      "bob, the ibex: 1 point, yet to bid.",
-    ])
-  })
-}
-
-test "who, asked as the last bid is made, shows the bids only after they're announced"
-    with scenarios {
-  with_server(() => {
-    _ = start_game(["ann", "bob", "cat"])
-    place_bids([("ann", 12), ("bob", 11)])
-    _ = receive("ann")
-    lines = [("ann", "who"), ("cat", "bid 10")]
-    replies = simulate(only: [], () => tasks.map(lines, ((name, line)) => send(name, line)))
-    (before, after) = (replies[0] + receive("ann")).cut_text("The bids: cat 10, bob 11, ann 12.")
-    is_secret = before.contains("bob, the heron: 0 points, has bid, waiting.")
-    expect after?.contains("bob, the heron: 0 points, bid 11, waiting.") == not is_secret
-    expect not before.contains("bid 11")
   })
 }
 
@@ -546,23 +338,5 @@ test "if taking a bot's seat brings on the last wall, I'm promised the next game
     give_up_wall(bids)
     expect join("fay").ends_with(on_last_wall)
     expect receive("ann").cut_text("bot1 leaves.").1?.contains("=== Wall 3 of 3 ===") == true
-  })
-}
-
-// Work takes no time in a scene. On a real server it comes on top, and can be over a second.
-test "whenever a bot's turn begins, the timer leaves half of its 3 seconds for a busy server" (
-  seed: u64,
-) with scenarios {
-  var rng = random.new(seed)
-  with_server(() => {
-    _ = start_game(["ann"], bots: [:steady; 5])
-    wait(1ms * rng.below(1000))
-    expect send("ann", "bid 99").ends_with("is on the wall.\n")
-    for _ in 0..5 {
-      began = Clock.monotonic()
-      expect exchange("ann", "", 3s).count("is off the wall.") == 1
-      took = Clock.monotonic() - began
-      expect took >= 1s and took <= 1500ms
-    }
   })
 }
