@@ -12,6 +12,12 @@ pub fn with_server(scenario: fn()) {
 // The heron's shortest route up that wall.
 pub const heron_route: List<Text> = ["lf b2", "rf c2", "lh d7", "rh a6", "lf b5", "rf d5", "rh b10"]
 
+// The gecko's, before there's any chalk.
+pub const gecko_route: List<Text> = [
+  "lh c4", "rh d4", "lf b3", "rf c3", "lh a6", "rh b6", "lf b5", "lh c7", "rf d5", "rh c8", "lf b6",
+  "lh d8", "rf c7", "lh b10",
+]
+
 // Writes on the named connection, and returns the first reply to arrive within this time.
 pub fn exchange(connection: Str, text: Str, time: Duration) -> Text {
   write_bytes(connection, text, time).bytes().utf8_lossy()

@@ -10,6 +10,21 @@ test "help works with or without a seat" with scenarios {
   })
 }
 
+test "lines may end in CR LF, and a blank one is only answered without a seat" with scenarios {
+  with_server(() => {
+    _ = receive("ann")
+    expect send("ann", "\r").starts_with("Type: join NAME [ROOM]")
+    expect send("ann", "JOIN Ann\r").lines() == [
+      "Welcome, ann. Here: ann.",
+      "Once there are 2 to 6 of you, anyone can type: start",
+      "To add a rival that the server plays, type: bot",
+    ]
+
+    for blank in ["\r", "   \r"] { expect send("ann", blank) == "" }
+    expect send("ann", "who\r") == "No game is under way.\nann\n"
+  })
+}
+
 test "a typo is forgiven, but an endless line or a browser is turned away" with scenarios {
   with_server(() => {
     expect send("ann", "hello").contains("Type: join NAME")
