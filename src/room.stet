@@ -1,13 +1,13 @@
 // A room of players, the game that they play, and what each of them is told.
 part progress, standings
 
-import rate_limit { Window, WindowLimit }
 import ./bot { Style }
 import ./climber { Climber }
 import ./command { Action, MoveCount, Name }
 import ./plan { PlanRefusal }
 import ./report
 import ./round { Entrant, Refusal, Round }
+import ./seating_limit { SeatingLimit, too_busy_message }
 import ./setter { Deal }
 import ./stance { Move, MoveRefusal }
 import ./turn { Bid }
@@ -16,10 +16,6 @@ import ./view
 pub const min_players = 2
 pub const max_players = 6
 pub const walls_per_game = 3
-
-// How fast a room seats people, and apart from them, bots. Coming and going is the only news that
-// others can make without waiting for me, and at this pace it comes to under 5 KB a second.
-const seating_limit = WindowLimit { n: 50, per: 1s }
 
 const bot_hint = "To add a rival that the server plays, type: bot"
 const next_game_promise = "You'll be dealt in on the next game."
@@ -30,7 +26,7 @@ pub data Notice { to: Name, text: Text }
 pub table JoinRefusal | message: Str {
   name_taken          | "That name is taken in this room."
   room_full           | "That room is full. Pick another with: join NAME ROOM"
-  too_busy            | "This room is too busy. Try again in a second."
+  too_busy            | too_busy_message
 }
 
 // `style` is none for a person. `missed` has this game's rounds that were finished before the
@@ -59,8 +55,8 @@ pub type Room {
   players: List<Player> = [],
   game: Game? = none,
   notices: List<Notice> = [],
-  people_seated: Window = Window(),
-  bots_seated: Window = Window(),
+  people_limit: SeatingLimit = SeatingLimit(),
+  bot_limit: SeatingLimit = SeatingLimit(),
   played: ProofOnly<List<Round>> = proof_only([]),
 }
   claim @players.size <= max_players
@@ -102,13 +98,7 @@ pub fn Room.is_empty(self) -> Bool { @players.is_empty() }
 
 // An empty room is kept until its last second is over, or leaving would start the count again.
 pub fn Room.can_be_forgotten(self, now: MonotonicTime) -> Bool {
-  @is_empty()
-    and @people_seated.is_idle(seating_limit, now)
-    and @bots_seated.is_idle(seating_limit, now)
-}
-
-fn is_too_busy(seated: Window, now: MonotonicTime) -> Bool {
-  seated.remaining(seating_limit, now) == 0
+  @is_empty() and @people_limit.is_idle(now) and @bot_limit.is_idle(now)
 }
 
 fn Room.names(self) -> List<Name> { @players.map(player => player.name) }
@@ -148,7 +138,7 @@ pub fn Room.join(edit self, name: Name, now: MonotonicTime) {
     fails JoinRefusal.name_taken
   } else if (old @players).size == 6 and (every player in old @players { player.style is none }) {
     fails JoinRefusal.room_full
-  } else if is_too_busy(old @people_seated, now) {
+  } else if (old @people_limit).is_reached(now) {
     fails JoinRefusal.too_busy
   } else {
     succeeds
@@ -171,14 +161,14 @@ pub fn Room.join(edit self, name: Name, now: MonotonicTime) {
   is_full = @players.size >= max_players
   newest_bot = @players.find_last_where(player => player.style is not none)
   if is_full and newest_bot is none { fail JoinRefusal.room_full }
-  if is_too_busy(@people_seated, now) { fail JoinRefusal.too_busy }
+  if @people_limit.is_reached(now) { fail JoinRefusal.too_busy }
   if is_full and newest_bot is some(newest) {
     @leave(@players[newest].name, now)
     prove @players.size == max_players - 1
   }
 
   spec seated = self
-  _ = @people_seated.try_take(seating_limit, now)
+  @people_limit.count_one(now)
   @tell_everyone("{name} joins.")
   @players.push(Player { name, missed: @played })
   prove if (old self).is_settled() and old @game is some(before) {
@@ -203,8 +193,8 @@ pub fn Room.add_bot(edit self, name: Name, style: Style, now: MonotonicTime) {
   require @names().has(name)
 
   if @players.size >= max_players { return @tell(name, "The room is full.") }
-  if is_too_busy(@bots_seated, now) { return @tell(name, JoinRefusal.too_busy.message) }
-  _ = @bots_seated.try_take(seating_limit, now)
+  if @bot_limit.is_reached(now) { return @tell(name, too_busy_message) }
+  @bot_limit.count_one(now)
   var number = 1
   while @names().has(Name("bot{number}")) { number += 1 }
   @tell_everyone("bot{number} joins, a {style.name} bot.")
@@ -235,7 +225,7 @@ pub fn Room.leave(edit self, name: Name, now: MonotonicTime) {
 
   // The last person takes the bots and the game with them.
   if @players.all(player => player.name == name or player.style is not none) {
-    self = Room { notices: @notices, people_seated: @people_seated, bots_seated: @bots_seated }
+    self = Room { notices: @notices, people_limit: @people_limit, bot_limit: @bot_limit }
     return
   }
 
