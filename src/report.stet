@@ -1,4 +1,4 @@
-// What players are told about a round. Nothing here gives away a bid or a climb before its time.
+// What players are told about a game. Nothing here gives away a bid or a climb before its time.
 part secrecy
 
 import ./climb { Climb }
@@ -114,6 +114,22 @@ fn result_line(round: Round, turn: Turn) -> Text {
   forfeit = if is_kept and round.entrant(player) is none { ", but left" } else { "" }
   points = round.points_of(player).with_noun("point", "points")
   "{player} {outcome} a bid of {turn.bid.moves} (shortest {par}){forfeit}: {points}."
+}
+
+// Equal scores stay in the order given.
+pub fn scores(take totals: List<(Name, Int)>) -> Text {
+  totals.sort_by(((_, points)) => -points)
+  "Scores: {totals.map(((name, points)) => "{name} {points}").join(", ")}."
+}
+
+pub fn game_over(winners: [Name]) -> Text {
+  verdict = match winners {
+    [] => "The wall wins."
+    [winner] => "{winner} wins!"
+    several => "{several.join(" and ")} share the win!"
+  }
+
+  "Game over. {verdict} To play again, type: start"
 }
 
 // Whether the text opens with a picture of every flaw that the wall was set with, and its chalk.

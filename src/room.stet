@@ -476,7 +476,7 @@ fn Room.finish_round(edit self, now: MonotonicTime) {
   for edit player in @players { player.points += round.points_of(player.name) }
   @played = proof_only(@played + [round])
 
-  @tell_everyone(scores(@players))
+  @tell_everyone(report.scores(@players.map(player => (player.name, player.points))))
   if upcoming.is_empty() or @players.size < min_players {
     @finish_game()
   } else {
@@ -503,23 +503,12 @@ spec fn Room.has_told_results(self, round: Round) -> Bool {
   }
 }
 
-fn scores(players: [Player]) -> Text {
-  ranked = players.sorted_by(player => -player.points)
-  "Scores: {ranked.map(player => "{player.name} {player.points}").join(", ")}."
-}
-
 fn Room.finish_game(edit self) {
   claim (old @notices).is_prefix_of(@notices)
   claim every player in @players { player.points == 0 }
   claim @has_seats_of(old self) and @played.is_empty() and identical(@game, old @game)
 
-  verdict = match winners(@players) {
-    [] => "The wall wins."
-    [winner] => "{winner} wins!"
-    several => "{several.join(" and ")} share the win!"
-  }
-
-  @tell_everyone("Game over. {verdict} To play again, type: start")
+  @tell_everyone(report.game_over(winners(@players)))
   for edit player in @players { player = Player { name: player.name, style: player.style } }
   @played = proof_only([])
 }
