@@ -1,5 +1,6 @@
 // A room of players, the game that they play, and what each of them is told.
-part progress, standings
+part room/standings
+part room/terms/notices, room/terms/seats, room/terms/stages, room/terms/who
 
 import ./bot { Style }
 import ./climber { Climber }
@@ -327,13 +328,6 @@ pub fn Room.act(edit self, name: Name, action: Action, now: MonotonicTime) {
   }
 }
 
-// All that the others have been told of the action is that a bid was made.
-spec fn Room.has_kept_private(self, earlier: Room, name: Name, action: Action) -> Bool {
-  earlier.notices.is_prefix_of(@notices) and every notice in @notices[earlier.notices.size..] {
-    notice.to == name or (action is :bid(_) and notice.text == "{name} has bid.")
-  }
-}
-
 // An action that fails has changed nothing.
 fn Room.perform(edit self, name: Name, action: Action, now: MonotonicTime) {
   claim if (old self).is_settled() and old @game is not none {
@@ -491,15 +485,6 @@ fn Room.tell_results(edit self, round: Round) {
 
   for player in @players {
     @notices.push(Notice { to: player.name, text: report.results(round, player.name) })
-  }
-}
-
-// Players and watchers alike are shown the wall as it really was.
-spec fn Room.has_told_results(self, round: Round) -> Bool {
-  every player in @players {
-    any notice in @notices {
-      notice.to == player.name and report.reveals(notice.text, round)
-    }
   }
 }
 
