@@ -1,5 +1,5 @@
 // A room of players, the game that they play, and what each of them is told.
-part room/seating, room/standings
+part room/seating, room/clock, room/standings
 part room/terms/notices, room/terms/seats, room/terms/stages, room/terms/who
 
 import ./bot { Style }
@@ -32,16 +32,6 @@ data Player {
   points: Int = 0,
   missed: ProofOnly<List<Round>> = proof_only([]),
 }
-
-pub const bidding_time = 5m
-pub const turn_time = 4m
-const warning_time = 30s
-
-// A bot's turn has to last 1 to 3 seconds, and a busy server may find it well after this.
-const bot_turn_time = 1250ms
-
-// When the bidding or the turn ends, and whether the players have yet to be warned of that.
-data Timer { deadline: MonotonicTime, will_warn: Bool = true }
 
 data Game { round: Round, upcoming: List<Deal>, timer: Timer }
 
@@ -169,7 +159,7 @@ fn Room.begin_round(edit self, deals: [Deal], now: MonotonicTime) {
   }
 
   @tell_everyone("You have {bidding_time.seconds() / 60} minutes. When you're ready: bid N")
-  @game = Game { round, upcoming: deals[1..], timer: Timer { deadline: now + bidding_time } }
+  @game = Game { round, upcoming: deals[1..], timer: bidding_timer(now) }
 }
 
 fn Room.current_game(self) -> edit Game { @game else panic("no game is under way") }
@@ -239,42 +229,6 @@ fn Room.perform(edit self, name: Name, action: Action, now: MonotonicTime) {
   @advance_if_done(now)
 }
 
-// Whether `tick` has anything to do.
-pub fn Room.is_due(self, now: MonotonicTime) -> Bool {
-  claim if @game is some(game) and now >= game.timer.deadline { result }
-
-  timer = (@game else return false).timer
-  now >= if timer.will_warn { timer.deadline - warning_time } else { timer.deadline }
-}
-
-pub fn Room.tick(edit self, now: MonotonicTime) {
-  claim if (old self).is_settled() and old @game is some(before) {
-    if now >= before.timer.deadline {
-      @has_moved_on_from(old self, now)
-        and if before.round.is_bots_turn() {
-          @has_recorded_whole_turn(before)
-        } else {
-          @has_recorded_turn(before, [])
-        }
-    } else {
-      @carries_on_from(old self) and @has_same_climbs(before)
-    }
-  }
-
-  claim if (old self).is_settled() and old @game is some(before) {
-    @line_since(before) == before.round.waiting
-  }
-
-  if not @is_due(now) { return }
-  if now < @current_game().timer.deadline {
-    @current_game().timer.will_warn = false
-    return @tell_everyone("{warning_time.seconds()} seconds left.")
-  }
-
-  if @round().is_bots_turn() { @round().climb_for_bot() } else { @tell_everyone("Time's up.") }
-  @advance(now)
-}
-
 fn Room.advance_if_done(edit self, now: MonotonicTime) {
   claim if (old self).is_consistent() and old @game is some(before) {
     @is_settled()
@@ -315,12 +269,7 @@ fn Room.advance(edit self, now: MonotonicTime) {
 
   @round().advance()
   if @round().stage is :over { return @finish_round(now) }
-  @current_game().timer = if @round().is_bots_turn() {
-    Timer { deadline: now + bot_turn_time, will_warn: false }
-  } else {
-    Timer { deadline: now + turn_time }
-  }
-
+  @current_game().timer = turn_timer(@round(), now)
   for name in @names() { @tell(name, report.look(@round(), name)) }
 }
 
