@@ -3,7 +3,7 @@ part secrecy
 
 import ./climb { Climb }
 import ./command { Name }
-import ./round { Entrant, Round }
+import ./round { Entrant, Refusal, Round }
 import ./stance { Limb, Move }
 import ./turn { Turn }
 import ./view { depicts }
@@ -86,6 +86,26 @@ pub fn after_move(round: Round, player: Name, move: Move) -> Text {
   if turn.climb.is_at_top() { return "Top! You kept your bid." }
   felt = view.feel(turn.climb.wall, move.to)
   "{felt}\n{if turn.is_over() { "You're out of moves." } else { look(round, player) }}"
+}
+
+pub fn explain(refusal: Refusal, is_last_wall: Bool) -> Text {
+  match refusal {
+    :not_dealt_in => promise_to_watcher(is_last_wall)
+    :already_bid => "You've already bid."
+    :bidding_over => "The bidding is over."
+    :not_your_turn => "It isn't your turn."
+    :on_the_wall => "It's too late to rehearse. You're on the wall, and every move counts."
+  }
+}
+
+// What someone is told on joining during a game.
+pub fn watcher_greeting(is_last_wall: Bool) -> Text {
+  state = if is_last_wall { "on its last wall" } else { "under way" }
+  "A game is {state}. {promise_to_watcher(is_last_wall)}"
+}
+
+fn promise_to_watcher(is_last_wall: Bool) -> Text {
+  "You'll be dealt in on the next {if is_last_wall { "game" } else { "wall" }}."
 }
 
 const results_heading = "\nThe wall as it really was:\n"

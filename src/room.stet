@@ -20,7 +20,6 @@ pub const max_players = 6
 pub const walls_per_game = 3
 
 const bot_hint = "To add a rival that the server plays, type: bot"
-const next_game_promise = "You'll be dealt in on the next game."
 
 // Text for one player, without its last newline.
 pub data Notice { to: Name, text: Text }

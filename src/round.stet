@@ -74,13 +74,7 @@ pub proof fn stays_climbable(round: Round, climber: Climber) {
   climb.chalk_never_hinders(round.problem.route(climber), round.wall)
 }
 
-pub table Refusal | message: Str {
-  not_dealt_in    | "You'll be dealt in on the next wall."
-  already_bid     | "You've already bid."
-  bidding_over    | "The bidding is over."
-  not_your_turn   | "It isn't your turn."
-  on_the_wall     | "It's too late to rehearse. You're on the wall, and every move counts."
-}
+pub type Refusal = not_dealt_in | already_bid | bidding_over | not_your_turn | on_the_wall
 
 pub fn Round.new(problem: Problem, entrants: [Entrant]) -> Round {
   Round { problem, wall: problem.wall, entrants }

@@ -15,8 +15,7 @@ pub fn Room.act(edit self, name: Name, action: Action, now: MonotonicTime) {
   if @game is none { return @tell(name, "No game is under way. Type: start") }
   @perform(name, action, now) catch e {
     @tell(name, match e {
-      Refusal(:not_dealt_in) if @is_on_last_wall() => next_game_promise
-      Refusal(refusal) => refusal.message
+      Refusal(refusal) => report.explain(refusal, @is_on_last_wall())
       MoveRefusal(refusal) => view.explain(refusal)
       PlanRefusal(refusal) => refusal.message
     })

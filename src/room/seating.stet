@@ -58,10 +58,8 @@ pub fn Room.join(edit self, name: Name, now: MonotonicTime) {
   if @game is none {
     @tell(name, "Once there are {min_players} to {max_players} of you, anyone can type: start")
     if @players.size == 1 { @tell(name, bot_hint) }
-  } else if @is_on_last_wall() {
-    @tell(name, "A game is on its last wall. {next_game_promise}")
   } else {
-    @tell(name, "A game is under way. You'll be dealt in on the next wall.")
+    @tell(name, report.watcher_greeting(@is_on_last_wall()))
   }
 }
 
