@@ -35,6 +35,8 @@ data Player {
 
 data Game { round: Round, upcoming: List<Deal>, timer: Timer }
 
+fn Game.wall_title(self) -> Text { "Wall {walls_per_game - @upcoming.size} of {walls_per_game}" }
+
 // `played` has this game's finished rounds.
 pub type Room {
   players: List<Player> = [],

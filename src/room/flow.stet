@@ -44,13 +44,14 @@ fn Room.begin_round(edit self, deals: [Deal], now: MonotonicTime) {
   })
 
   round = Round(deal.problem, entrants)
-  @tell_everyone("\n=== Wall {walls_per_game - deals.size + 1} of {walls_per_game} ===")
+  game = Game { round, upcoming: deals[1..], timer: bidding_timer(now) }
+  @tell_everyone("\n=== {game.wall_title()} ===")
   for entrant in entrants {
-    @tell(entrant.player, report.briefing(round, entrant.player))
+    @tell(entrant.player, report.briefing(game.round, entrant.player))
   }
 
   @tell_everyone("You have {bidding_time.seconds() / 60} minutes. When you're ready: bid N")
-  @game = Game { round, upcoming: deals[1..], timer: bidding_timer(now) }
+  @game = game
 }
 
 fn Room.advance_if_done(edit self, now: MonotonicTime) {

@@ -25,7 +25,7 @@ pub fn Room.tell_standings(edit self, name: Name) {
 fn Room.standings_text(self, viewer: Name) -> Text {
   game = @game else return "No game is under way.\n{@players.map(Player.title).join("\n")}"
   lines = standings(@players, game.round, viewer).map(Standing.line)
-  "Wall {walls_per_game - game.upcoming.size} of {walls_per_game}.\n{lines.join("\n")}"
+  "{game.wall_title()}.\n{lines.join("\n")}"
 }
 
 // Equal places stay in seat order.
