@@ -98,9 +98,12 @@ pub fn Room.leave(edit self, name: Name, now: MonotonicTime) {
     @follows_leaving(old self, name, now)
   }
 
-  // The last person takes the bots and the game with them.
+  // The last person takes the bots and the game with them. The limits on seating stay, or emptying
+  // a room would restart their counts, and so do any notices that have yet to be delivered.
   if @players.all(player => player.name == name or player.style is not none) {
-    self = Room { notices: @notices, people_limit: @people_limit, bot_limit: @bot_limit }
+    @players = []
+    @game = none
+    @played = proof_only([])
     return
   }
 
