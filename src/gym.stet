@@ -95,11 +95,11 @@ pub fn Gym.tell_standings(edit self, edit tx: Tx, seat: Seat) {
   @deliver(edit tx, seat.room)
 }
 
-pub fn Gym.due_rooms(self, now: MonotonicTime) -> List<Name> {
+pub fn Gym.rooms_to_tick_or_forget(self, now: MonotonicTime) -> List<Name> {
   @rooms.keys_where((_, each) => each.is_due(now) or each.can_be_forgotten(now))
 }
 
-pub fn Gym.tick(edit self, edit tx: Tx, room_name: Name, now: MonotonicTime) {
+pub fn Gym.tick_or_forget(edit self, edit tx: Tx, room_name: Name, now: MonotonicTime) {
   edit due = @rooms.get_to_edit(room_name) else return  // It may have emptied since it was listed.
   if due.can_be_forgotten(now) { return @rooms.remove(room_name) }
   due.tick(now)

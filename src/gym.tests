@@ -18,7 +18,7 @@ test "emptying a room doesn't restart its count, and the timer forgets it a seco
   }
 
   expect gym.join(edit tx, seat, now + 999ms) fails :too_busy
-  for name in gym.due_rooms(now + 1s) { gym.tick(edit tx, name, now + 1s) }
+  for name in gym.rooms_to_tick_or_forget(now + 1s) { gym.tick_or_forget(edit tx, name, now + 1s) }
   expect gym.rooms.is_empty() and gym.outboxes.is_empty()
 }
 
@@ -82,7 +82,7 @@ test "if I read 10 KB a second, nothing that others type costs me my seat" (seed
     now += pause
     stranger = Name("{rng.below(strangers)}".pad_start(16, 'x'))
     gym.make_news(Seat { ..ann, player: stranger }, deals, now, edit rng)
-    gym.tick(edit tx, ann.room, now)
+    gym.tick_or_forget(edit tx, ann.room, now)
     if now < has_read_by { continue }
 
     outbox = gym.take_outbox(ann)

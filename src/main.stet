@@ -46,14 +46,16 @@ fn serve(address: net.Address, set_walls: concurrent fn() -> List<Deal>?) {
 // Even an idle server may end a turn this late. A busy one needs the rest of a bot's 3 seconds.
 const timer_interval = 100ms
 
-// Ends the biddings and turns that have run out of time. A bug in one room doesn't stop the others.
+// Runs each room's clock, which gives warnings and ends biddings and turns, and forgets the rooms
+// that have been left empty. A bug in one room doesn't stop the others.
 fn keep_time() {
   while tasks.sleep(timer_interval) is :woke {
-    for room_name in shared_state.read(Shared, state => state.due_rooms(Clock.monotonic())) {
+    names = shared_state.read(Shared, state => state.rooms_to_tick_or_forget(Clock.monotonic()))
+    for room_name in names {
       tasks.isolated(() => {
         // Each room reads the clock, or the work on earlier rooms would come off its next turn.
         now = Clock.monotonic()
-        shared_state.change(Shared, (state, tx) => state.tick(edit tx, room_name, now))
+        shared_state.change(Shared, (state, tx) => state.tick_or_forget(edit tx, room_name, now))
       }) catch why {
         Log.line("a room's timer failed: {why}")
       }
