@@ -3,26 +3,29 @@
 import random
 import sim
 import tasks
-import server/scenarios { close, send_sigterm, wait }
+import server/scenarios { close, send_sigterm, wait, write_bytes }
 import ./scenes/client { exchange, listen, receive, seat, send, start_game }
 
-// In this server, a `start` that's typed in the first 10 seconds has to wait this long for its
-// walls.
-fn with_slow_start(delay: Duration, scenario: fn()) {
-  deals = setter.deal_walls(1, 3)
+fn with_walls_from(set_walls: concurrent fn() -> List<Deal>?, scenario: fn()) {
   scenarios.run(
     () => {
-      slow_until = Clock.monotonic() + 10s
-      serve(cli.read<Options>("chalk").listen, () => {
-        if Clock.monotonic() < slow_until and tasks.sleep(delay) is not :woke { return none }
-        some(deals)
-      })
-
+      serve(cli.read<Options>("chalk").listen, set_walls)
       0
     },
     settings: ["--listen", "127.0.0.1:8090"],
     scenario,
   )
+}
+
+// In this server, a `start` that's typed in the first 10 seconds has to wait this long for its
+// walls.
+fn with_slow_start(delay: Duration, scenario: fn()) {
+  deals = setter.deal_walls(1, 3)
+  slow_until = Clock.monotonic() + 10s
+  with_walls_from(() => {
+    if Clock.monotonic() < slow_until and tasks.sleep(delay) is not :woke { return none }
+    some(deals)
+  }, scenario)
 }
 
 // Sends a line for this player in two rooms at once. Returns the replies.
@@ -32,11 +35,23 @@ fn send_in_both_rooms(name: Str, line: Str) -> List<Text> {
   })
 }
 
+const no_walls = "The server can't set walls just now. Try again.\n"
+
 test "without a seed, two rooms get different walls" with scenarios {
   scenarios.run(main, settings: ["--listen", "127.0.0.1:8090"], () => {
     briefings = ["cave", "roof"].map(room => start_game(["ann {room}", "bob {room}"]))
     expect briefings.all(text => text.contains("=== Wall 1")) and briefings[0] != briefings[1]
   })
+}
+
+test "a start is answered even if its walls couldn't be set" with scenarios {
+  with_walls_from(
+    () => none,
+    () => {
+      expect start_game(["ann"], bots: [:steady]) == no_walls
+      expect send("ann", "look") == "No game is under way. Type: start\n"
+    },
+  )
 }
 
 // The two rooms differ only in that Ann has typed `start` in the cave.
@@ -99,11 +114,27 @@ test "someone who hangs up while their start waits is gone once news can't reach
   })
 }
 
+test "someone who falls too far behind is sent away, even while their start waits" with scenarios {
+  with_slow_start(50m, () => {
+    seat(["ann", "bob"])
+    _ = send("ann", each("start", "who"))
+
+    // This news fills her connection and then her outbox, before a write has waited for a minute.
+    for _ in 0..72 {
+      _ = send("bob", "bot\nunbot bot1\n".repeat(50))
+      wait(1s)
+    }
+
+    reply = write_bytes("ann", "", 1s)
+    expect reply.is_closed() and reply.bytes().ends_with("\nYou fell too far behind.\n")
+    expect listen("bob", 55m) == "ann leaves.\n"
+  })
+}
+
 test "a shutdown answers a start that's still waiting" with scenarios {
   with_slow_start(1m, () => {
     expect start_game(["ann"], bots: [:steady]) == ""
     send_sigterm()
-    expect receive("ann")
-      == "The server can't set walls just now. Try again.\nThe server is shutting down.\n"
+    expect receive("ann") == "{no_walls}The server is shutting down.\n"
   })
 }
