@@ -1,8 +1,7 @@
 // The state that all connections share: the rooms, and what each player has yet to be sent.
 import shared_state { SharedState, Table, Tx, Visitor }
 import tasks
-import ./bot { Style }
-import ./command { Action, Name, Seat }
+import ./command { Name, Seat }
 import ./room { Room }
 import ./setter { Deal }
 
@@ -59,20 +58,23 @@ fn Gym.deliver(edit self, edit tx: Tx, room_name: Name) {
   }
 }
 
+// People have to come and go by `join` and `leave` instead, which see to their outboxes too.
+pub fn Gym.change_room(edit self, edit tx: Tx, room_name: Name, change: fn(edit Room)) {
+  change(edit @rooms.at_to_edit(room_name))
+  @deliver(edit tx, room_name)
+}
+
 pub fn Gym.join(edit self, edit tx: Tx, seat: Seat, now: MonotonicTime) {
   @rooms.get_or_insert(seat.room, Room()).join(seat.player, now)
   @outboxes.put(seat, Outbox {})
   @deliver(edit tx, seat.room)
 }
 
-pub fn Gym.add_bot(edit self, edit tx: Tx, seat: Seat, style: Style, now: MonotonicTime) {
-  @rooms.at_to_edit(seat.room).add_bot(seat.player, style, now)
-  @deliver(edit tx, seat.room)
-}
-
-pub fn Gym.remove_bot(edit self, edit tx: Tx, seat: Seat, bot_name: Name, now: MonotonicTime) {
-  @rooms.at_to_edit(seat.room).remove_bot(seat.player, bot_name, now)
-  @deliver(edit tx, seat.room)
+pub fn Gym.leave(edit self, edit tx: Tx, seat: Seat, now: MonotonicTime) {
+  if not @outboxes.has(seat) { return }  // A cleanup that's interrupted runs again.
+  @change_room(edit tx, seat.room, room => room.leave(seat.player, now))
+  @outboxes.remove(seat)
+  if @rooms.at(seat.room).can_be_forgotten(now) { @rooms.remove(seat.room) }
 }
 
 pub fn Gym.start_refusal(self, seat: Seat) -> Text? { @rooms.at(seat.room).start_refusal() }
@@ -81,18 +83,7 @@ pub fn Gym.start_refusal(self, seat: Seat) -> Text? { @rooms.at(seat.room).start
 pub fn Gym.start(edit self, edit tx: Tx, seat: Seat, deals: List<Deal>?, now: MonotonicTime) {
   @outboxes.at_to_edit(seat).answers_start = true
   dealt = deals else return @tell(edit tx, seat, "The server can't set walls just now. Try again.")
-  @rooms.at_to_edit(seat.room).start(seat.player, dealt, now)
-  @deliver(edit tx, seat.room)
-}
-
-pub fn Gym.act(edit self, edit tx: Tx, seat: Seat, action: Action, now: MonotonicTime) {
-  @rooms.at_to_edit(seat.room).act(seat.player, action, now)
-  @deliver(edit tx, seat.room)
-}
-
-pub fn Gym.tell_standings(edit self, edit tx: Tx, seat: Seat) {
-  @rooms.at_to_edit(seat.room).tell_standings(seat.player)
-  @deliver(edit tx, seat.room)
+  @change_room(edit tx, seat.room, room => room.start(seat.player, dealt, now))
 }
 
 pub fn Gym.rooms_to_tick_or_forget(self, now: MonotonicTime) -> List<Name> {
@@ -100,16 +91,7 @@ pub fn Gym.rooms_to_tick_or_forget(self, now: MonotonicTime) -> List<Name> {
 }
 
 pub fn Gym.tick_or_forget(edit self, edit tx: Tx, room_name: Name, now: MonotonicTime) {
-  edit due = @rooms.get_to_edit(room_name) else return  // It may have emptied since it was listed.
+  due = @rooms.get(room_name) else return  // It may have emptied since it was listed.
   if due.can_be_forgotten(now) { return @rooms.remove(room_name) }
-  due.tick(now)
-  @deliver(edit tx, room_name)
-}
-
-pub fn Gym.leave(edit self, edit tx: Tx, seat: Seat, now: MonotonicTime) {
-  if not @outboxes.has(seat) { return }  // A cleanup that's interrupted runs again.
-  @rooms.at_to_edit(seat.room).leave(seat.player, now)
-  @deliver(edit tx, seat.room)
-  @outboxes.remove(seat)
-  if @rooms.at(seat.room).can_be_forgotten(now) { @rooms.remove(seat.room) }
+  @change_room(edit tx, room_name, room => room.tick(now))
 }

@@ -1,4 +1,6 @@
 import random { Rng }
+import ./bot { Style }
+import ./command { Action }
 
 test "a room and its outboxes are forgotten when its last player leaves" {
   var gym = Gym {}, tx = Tx.for_test()
@@ -26,7 +28,10 @@ test "bots get no outbox, and go with the room's last person" {
   var gym = Gym {}, tx = Tx.for_test()
   seat = Seat { room: "cave", player: "ann" }
   gym.join(edit tx, seat, Clock.monotonic())
-  for style in Style.all { gym.add_bot(edit tx, seat, style, Clock.monotonic()) }
+  for style in Style.all {
+    gym.change_room(edit tx, "cave", room => room.add_bot("ann", style, Clock.monotonic()))
+  }
+
   gym.start(edit tx, seat, setter.deal_walls(1, 3), Clock.monotonic())
   expect gym.outboxes.keys() == [seat]
   gym.leave(edit tx, seat, Clock.monotonic() + 1s)
@@ -50,6 +55,10 @@ test "a start is answered even if its walls couldn't be set" {
     == Outbox { text: "The server can't set walls just now. Try again.\n", answers_start: true }
 }
 
+fn Gym.act(edit self, edit tx: Tx, seat: Seat, action: Action, now: MonotonicTime) {
+  @change_room(edit tx, seat.room, room => room.act(seat.player, action, now))
+}
+
 // A stranger joins, or once seated does anything that the room might hear of.
 fn Gym.make_news(edit self, seat: Seat, deals: [Deal], now: MonotonicTime, edit rng: Rng) {
   var tx = Tx.for_test()
@@ -60,8 +69,8 @@ fn Gym.make_news(edit self, seat: Seat, deals: [Deal], now: MonotonicTime, edit 
   _ = @take_outbox(seat)
   match rng.below(9) {
     0 | 1 => @leave(edit tx, seat, now)
-    2 | 3 => @add_bot(edit tx, seat, :steady, now)
-    4 | 5 => @remove_bot(edit tx, seat, "bot1", now)
+    2 | 3 => @change_room(edit tx, seat.room, room => room.add_bot(seat.player, :steady, now))
+    4 | 5 => @change_room(edit tx, seat.room, room => room.remove_bot(seat.player, "bot1", now))
     6 => @start(edit tx, seat, deals, now)
     7 => @act(edit tx, seat, :bid(rng.between(1, 99)), now)
     else => @act(edit tx, seat, :drop, now)

@@ -6,6 +6,7 @@ import server/listener
 import ./command { Seat }
 import ./gym { Outbox, Shared }
 import ./help
+import ./room { Room }
 import ./setter { Deal }
 
 const max_line_size = 256
@@ -69,6 +70,7 @@ fn play(
   seat: Seat,
   set_walls: concurrent fn() -> List<Deal>?,
 ) {
+  name = seat.player
   loop {
     if send_outbox(edit connection, seat).is_last { return }
 
@@ -80,31 +82,23 @@ fn play(
     // A typo mustn't cost a player their game, so a bad line doesn't end the connection.
     match command.parse(line) {
       some(:join(_)) => connection.send("You've already joined.\n")
-      some(:add_bot(style)) => {
-        shared_state.change(
-          Shared,
-          (state, tx) => state.add_bot(edit tx, seat, style, Clock.monotonic()),
-        )
-      }
-      some(:remove_bot(name)) => {
-        shared_state.change(
-          Shared,
-          (state, tx) => state.remove_bot(edit tx, seat, name, Clock.monotonic()),
-        )
-      }
+      some(:add_bot(style)) => change_room(seat, (room, now) => room.add_bot(name, style, now))
+      some(:remove_bot(bot)) => change_room(seat, (room, now) => room.remove_bot(name, bot, now))
+      some(:act(action)) => change_room(seat, (room, now) => room.act(name, action, now))
+      some(:who) => change_room(seat, (room, _) => room.tell_standings(name))
       some(:start) => if not start_game(edit connection, seat, set_walls) { return }
-      some(:act(action)) => {
-        shared_state.change(
-          Shared,
-          (state, tx) => state.act(edit tx, seat, action, Clock.monotonic()),
-        )
-      }
-      some(:who) => shared_state.change(Shared, (state, tx) => state.tell_standings(edit tx, seat))
       some(:help) => connection.send("{help.text()}\n")
       some(:quit) => return connection.send("Bye.\n")
       none => connection.send("That isn't a command. For a list, type: help\n")
     }
   }
+}
+
+// The player's answer goes to their outbox, in order with the room's news.
+fn change_room(seat: Seat, change: pure fn(edit Room, MonotonicTime)) {
+  shared_state.change(Shared, (state, tx) => {
+    state.change_room(edit tx, seat.room, room => change(edit room, Clock.monotonic()))
+  })
 }
 
 // The player's later lines wait for the walls, but the room's news mustn't. Returns false if the
