@@ -3,16 +3,14 @@ import shared_state { SharedState, Table, Tx, Visitor }
 import tasks
 import ./command { Name, Seat }
 import ./room { Room }
-import ./setter { Deal }
 
 // A player who falls further behind than this is disconnected.
 pub const max_outbox_size = 64 << 10
 
 const output_added = tasks.Notify.new()
 
-// If `is_last` is set, the connection ends once the text has been sent. `answers_start` is set if
-// the text has the answer to the player's own `start`.
-pub data Outbox { text: Text = "", is_last: Bool = false, answers_start: Bool = false }
+// If `is_last` is set, the connection ends once the text has been sent.
+pub data Outbox { text: Text = "", is_last: Bool = false }
 
 // A room outlasts its last person by about a second at most, so the limit on connections, and the
 // pace at which they can be made, bound both tables.
@@ -45,7 +43,7 @@ fn Outbox.add_line(edit self, line: Str) {
   @text.add("\n")
 }
 
-fn Gym.tell(edit self, edit tx: Tx, seat: Seat, line: Str) {
+pub fn Gym.tell(edit self, edit tx: Tx, seat: Seat, line: Str) {
   @outboxes.at_to_edit(seat).add_line(line)
   tx.wake_all(output_signal(seat))
 }
@@ -78,13 +76,6 @@ pub fn Gym.leave(edit self, edit tx: Tx, seat: Seat, now: MonotonicTime) {
 }
 
 pub fn Gym.start_refusal(self, seat: Seat) -> Text? { @rooms.at(seat.room).start_refusal() }
-
-// `deals` is none if the walls couldn't be set.
-pub fn Gym.start(edit self, edit tx: Tx, seat: Seat, deals: List<Deal>?, now: MonotonicTime) {
-  @outboxes.at_to_edit(seat).answers_start = true
-  dealt = deals else return @tell(edit tx, seat, "The server can't set walls just now. Try again.")
-  @change_room(edit tx, seat.room, room => room.start(seat.player, dealt, now))
-}
 
 pub fn Gym.rooms_to_tick_or_forget(self, now: MonotonicTime) -> List<Name> {
   @rooms.keys_where((_, each) => each.is_due(now) or each.can_be_forgotten(now))

@@ -1,6 +1,7 @@
 import random { Rng }
 import ./bot { Style }
 import ./command { Action }
+import ./setter { Deal }
 
 test "a room and its outboxes are forgotten when its last player leaves" {
   var gym = Gym {}, tx = Tx.for_test()
@@ -32,7 +33,8 @@ test "bots get no outbox, and go with the room's last person" {
     gym.change_room(edit tx, "cave", room => room.add_bot("ann", style, Clock.monotonic()))
   }
 
-  gym.start(edit tx, seat, setter.deal_walls(1, 3), Clock.monotonic())
+  deals = setter.deal_walls(1, 3)
+  gym.change_room(edit tx, "cave", room => room.start("ann", deals, Clock.monotonic()))
   expect gym.outboxes.keys() == [seat]
   gym.leave(edit tx, seat, Clock.monotonic() + 1s)
   expect gym.rooms.is_empty() and gym.outboxes.is_empty()
@@ -43,16 +45,6 @@ test "an outbox that isn't read stops growing, and ends its connection" {
   for _ in 0..200 { outbox.add_line("x".repeat(1000)) }
   expect outbox.is_last and outbox.text.ends_with("x\nYou fell too far behind.\n")
   expect outbox.text.size <= max_outbox_size
-}
-
-test "a start is answered even if its walls couldn't be set" {
-  var gym = Gym {}, tx = Tx.for_test()
-  seat = Seat { room: "cave", player: "ann" }
-  gym.join(edit tx, seat, Clock.monotonic())
-  _ = gym.take_outbox(seat)
-  gym.start(edit tx, seat, none, Clock.monotonic())
-  expect gym.take_outbox(seat)
-    == Outbox { text: "The server can't set walls just now. Try again.\n", answers_start: true }
 }
 
 fn Gym.act(edit self, edit tx: Tx, seat: Seat, action: Action, now: MonotonicTime) {
@@ -71,7 +63,7 @@ fn Gym.make_news(edit self, seat: Seat, deals: [Deal], now: MonotonicTime, edit 
     0 | 1 => @leave(edit tx, seat, now)
     2 | 3 => @change_room(edit tx, seat.room, room => room.add_bot(seat.player, :steady, now))
     4 | 5 => @change_room(edit tx, seat.room, room => room.remove_bot(seat.player, "bot1", now))
-    6 => @start(edit tx, seat, deals, now)
+    6 => @change_room(edit tx, seat.room, room => room.start(seat.player, deals, now))
     7 => @act(edit tx, seat, :bid(rng.between(1, 99)), now)
     else => @act(edit tx, seat, :drop, now)
   }

@@ -1,4 +1,6 @@
 // Handles one connection: it reads the player's lines, and sends what's in their outbox.
+part starting
+
 import net
 import shared_state
 import tasks
@@ -39,7 +41,7 @@ pub fn handle_connection(
   connection.send("Chalk on the Boulder\nFor the rules, type: help\n{join_hint}")
   member = admit(edit connection) else return connection.send("Bye.\n")
   connection.idle_timeout = seated_idle_timeout
-  play(edit connection, member.seat, set_walls)
+  play(edit connection, member.seat, set_walls) catch FellBehind(_) {}
 }
 
 // Reads lines until the player has a seat. Returns none if they quit first.
@@ -72,8 +74,7 @@ fn play(
 ) {
   name = seat.player
   loop {
-    if send_outbox(edit connection, seat).is_last { return }
-
+    send_outbox(edit connection, seat)
     connection.mark_idle()
     line = connection.read_line_or(max_line_size, gym.output_signal(seat), () => has_output(seat))
       else continue
@@ -86,7 +87,7 @@ fn play(
       some(:remove_bot(bot)) => change_room(seat, (room, now) => room.remove_bot(name, bot, now))
       some(:act(action)) => change_room(seat, (room, now) => room.act(name, action, now))
       some(:who) => change_room(seat, (room, _) => room.tell_standings(name))
-      some(:start) => if not start_game(edit connection, seat, set_walls) { return }
+      some(:start) => answer_start(edit connection, seat, set_walls)
       some(:help) => connection.send("{help.text()}\n")
       some(:quit) => return connection.send("Bye.\n")
       none => connection.send("That isn't a command. For a list, type: help\n")
@@ -101,56 +102,15 @@ fn change_room(seat: Seat, change: pure fn(edit Room, MonotonicTime)) {
   })
 }
 
-// The player's later lines wait for the walls, but the room's news mustn't. Returns false if the
-// connection has to end.
-fn start_game(
-  edit connection: listener.Connection,
-  seat: Seat,
-  set_walls: concurrent fn() -> List<Deal>?,
-) -> Bool {
-  if shared_state.read(Shared, state => state.start_refusal(seat)) is some(refusal) {
-    connection.send("{refusal}\n")
-    return true
-  }
-
-  (is_open, _) = tasks.all(
-    () => send_until_start_answer(edit connection, seat),
-    () => {
-      deals = set_walls()
-      shared_state.change(
-        Shared,
-        (state, tx) => state.start(edit tx, seat, deals, Clock.monotonic()),
-      )
-    },
-  )
-
-  is_open
-}
-
-// If the player falls too far behind first, this gives up on the walls and returns false.
-fn send_until_start_answer(edit connection: listener.Connection, seat: Seat) -> Bool {
-  loop {
-    connection.flush()
-
-    // A shutdown cancels the walls too, and leaves their answer for `play` to send.
-    if not gym.output_signal(seat).wait_until(() => has_output(seat)) { return true }
-    sent = send_outbox(edit connection, seat)
-    if sent.is_last {
-      tasks.cancel_siblings()
-      return false
-    }
-
-    if sent.answers_start { return true }
-  }
-}
-
 fn has_output(seat: Seat) -> Bool { shared_state.read(Shared, state => state.has_output(seat)) }
 
-// Returns what it sent.
-fn send_outbox(edit connection: listener.Connection, seat: Seat) -> Outbox {
+// The player has been told that they fell too far behind, and their connection has to end.
+type FellBehind {}
+
+fn send_outbox(edit connection: listener.Connection, seat: Seat) {
   outbox = shared_state.change(Shared, (state, _) => state.take_outbox(seat))
   connection.send(outbox.text)
-  outbox
+  if outbox.is_last { fail FellBehind {} }
 }
 
 pub fn send_goodbye(socket: net.Conn, reason: listener.EndReason) {
