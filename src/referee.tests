@@ -5,7 +5,7 @@ import ./climb { Climb }
 import ./climber { Climber }
 import ./command { Action, Name }
 import ./room { Notice, Room }
-import ./samples { allowed_moves, any_move }
+import ./samples { allowed_moves, any_move, told_to }
 import ./setter { Deal }
 import ./turn { Bid, Turn }
 import ./wall { Wall }
@@ -307,7 +307,7 @@ fn Referee.check(edit self, edit room: Room, newcomer: Name? = none) {
   }
 
   for i, name in @scores.keys() {
-    told = notices.filter(notice => notice.to == name).map(notice => notice.text).join("\n")
+    told = told_to(name, notices)
     heard = told.lines().filter(line => announcements.any(words => line.contains(words)))
     expect heard.join("\n") == if name == newcomer { "" } else { @said.join("\n") }
     if i == 0 { @add_up(heard) }

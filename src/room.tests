@@ -1,8 +1,8 @@
 import random { Rng }
 import ./climber { Climber }
-import ./samples { Picture, ladder, pictures, put }
+import ./samples { Picture, allowed_moves, ladder, pictures, put, told_to }
 import ./setter { Problem }
-import ./stance { Limb, Move, start }
+import ./stance { Move, start }
 import ./wall { Flaw, Grid, Hold, Spot }
 
 // The ladder with a greasy hold on it. The tallest climbers are dealt first.
@@ -21,9 +21,7 @@ fn playing(names: [Name]) -> Room {
 }
 
 // All that a player has been told since the notices were last taken.
-fn Room.told(self, name: Name) -> Text {
-  @notices.filter(notice => notice.to == name).map(notice => notice.text).join("\n")
-}
+fn Room.told(self, name: Name) -> Text { told_to(name, @notices) }
 
 fn Room.enter(edit self, name: Name, line: Str) {
   some(:act(action)) = command.parse(line) else panic("not an action")
@@ -254,8 +252,7 @@ fn Room.take_step(edit self, step: Step, now: MonotonicTime) {
     :act(who, action) if @names().has(Name(who.name)) => @act(Name(who.name), action, now)
     :bid_all => for name in @names() { @act(name, :bid(12), now) }
     :climb(pick) if @game is some(game) and game.round.stage is :climbing(turn) => {
-      climb = turn.climb
-      moves = Limb.all.flat_map(limb => climb.stance().moves(climb.wall, climb.climber, limb))
+      moves = allowed_moves(turn.climb)
       @act(turn.bid.player, :move(moves[Int(pick) % moves.size]), now)
     }
     else => @tick(now)
@@ -324,7 +321,7 @@ fn Room.play_turn(edit self, edit witness: Witness, edit rng: Rng) {
   route = if rng.chance(0.3) { @shortest(name) } else { List<Move>() }
   var climb = copy turn.climb, handled = Set.of([start.left_hand, start.right_hand])
   for i in 0..max(route.size, rng.below(12)) {
-    moves = Limb.all.flat_map(limb => climb.stance().moves(climb.wall, climb.climber, limb))
+    moves = allowed_moves(climb)
     move = route.get(i) else moves[rng.below(moves.size)]
     climb.make(move)
     witness.touch(name, move.to)

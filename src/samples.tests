@@ -1,7 +1,9 @@
-// Walls and moves for the tests, written as players would see and type them.
+// Walls, moves and answers for the tests, written as players would see and type them.
 import random { Rng }
 import ./climb { Climb }
 import ./climber { Climber }
+import ./command { Name }
+import ./room { Notice }
 import ./stance { Limb, Move, Stance }
 import ./wall { Flaw, Hold, Shape, Spot, Wall }
 
@@ -79,6 +81,11 @@ pub fn plain_distance(face: Wall, climber: Climber, from: Stance) -> Int? {
 pub fn any_move(face: Wall, edit rng: Rng) -> Move {
   spots = face.spots()
   Move { limb: Limb.all[rng.below(4)], to: spots[rng.below(1 + rng.below(spots.size))] }
+}
+
+// All that the notices tell this player.
+pub fn told_to(name: Name, notices: [Notice]) -> Text {
+  notices.filter(notice => notice.to == name).map(notice => notice.text).join("\n")
 }
 
 // A picture of a wall, read back from the text. Its cells go from a1 to g10, without their padding.

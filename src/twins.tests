@@ -4,7 +4,7 @@ import ./bot { Style }
 import ./climb { Climb }
 import ./command { Action, MoveCount, Name }
 import ./room { Room, max_players, walls_per_game }
-import ./samples { allowed_moves, any_move }
+import ./samples { allowed_moves, any_move, told_to }
 import ./setter { Deal, Problem }
 import ./stance { Move, start }
 import ./wall { Flaw, Spot, Wall }
@@ -36,10 +36,7 @@ fn Twins.compare(edit self, apart_from: Name?, until: Str? = none) -> Bool {
   (first, second) = (@rooms[0].take_notices(), @rooms[1].take_notices())
   var is_revealed = false
   for name in @names.filter(each => each != apart_from) {
-    var told = [first, second].map(notices => {
-      notices.filter(notice => notice.to == name).map(notice => notice.text).join("\n")
-    })
-
+    var told = [first, second].map(notices => told_to(name, notices))
     if until is some(line) and told[0].contains(line) {
       told = told.map(text => "{text.cut_text(line).0}")
       is_revealed = true
