@@ -12,22 +12,43 @@ import ./wall { Flaw, Spot, Wall }
 // `names` has the players, and then any watchers.
 data Twins { rooms: List<Room>, names: List<Name>, players: List<Name>, now: MonotonicTime }
 
-// Starts a game in each room, with two to six players. A watcher takes any seat that's left.
-fn twins(deals: [Deal], edit rng: Rng) -> Twins {
-  players = List.filled_by(rng.between(2, max_players), i => Name("p{i}"))
-  var pair = Twins { rooms: [Room(), Room()], names: players, players, now: Clock.monotonic() }
-  if players.size < max_players { pair.names.push("watcher") }
+// Seats the people and then the bots in each room, and starts a game there with that room's deal.
+fn Twins.new(deals: [Deal], players: [Name], bots: [Style]) -> Twins {
+  var pair = Twins { rooms: [Room(), Room()], names: [], players, now: Clock.monotonic() }
+  for name in players { pair.join(name) }
   for i, edit each in pair.rooms {
-    for name in players { each.join(name, pair.now) }
+    for style in bots { each.add_bot(players[0], style, pair.now) }
     each.start(players[0], List.filled(walls_per_game, deals[i]), pair.now)
-    for name in pair.names[players.size..] { each.join(name, pair.now) }
   }
 
   pair
 }
 
+// Two to six people play, and a watcher takes any seat that's left.
+fn twins(deals: [Deal], edit rng: Rng) -> Twins {
+  var pair = Twins(deals, List.filled_by(rng.between(2, max_players), i => Name("p{i}")), [])
+  if pair.players.size < max_players { pair.join("watcher") }
+  pair
+}
+
+// Ann plays one to five bots.
+fn twins_with_bots(deals: [Deal], edit rng: Rng) -> Twins {
+  styles = List.filled_by(rng.between(1, max_players - 1), _ => Style.all[rng.below(3)])
+  Twins(deals, ["ann"], styles)
+}
+
+fn Twins.join(edit self, name: Name) {
+  for edit each in @rooms { each.join(name, @now) }
+  @names.push(name)
+}
+
 fn Twins.act(edit self, name: Name, action: Action) {
   for edit each in @rooms { each.act(name, action, @now) }
+}
+
+fn Twins.tick(edit self, after: Duration) {
+  @now += after
+  for edit each in @rooms { each.tick(@now) }
 }
 
 // Expects that everyone else has been told the same in both rooms, up to any line that's meant to
@@ -97,10 +118,7 @@ test "nobody can tell what someone else bid or rehearsed until the bidding is ov
           pair.names.retain(each => each != name)
           if pair.names.size == 1 { break }
         }
-        1 => {
-          pair.now += 140s
-          for edit each in pair.rooms { each.tick(pair.now) }
-        }
+        1 => pair.tick(140s)
         2..=4 => pair.act(name, :bid(any_bid(edit rng)))
         else => pair.pry(face, none, edit rng)
       }
@@ -223,30 +241,6 @@ test "nobody can tell what flaws a wall has, apart from those that they've felt"
     expect pair.compare(none, until: "The wall as it really was:") == (i == pair.players.size - 1)
     faces = [climbs[0].chalked_wall(), climbs[1].chalked_wall()]
   }
-}
-
-// Ann and one to five bots start a game in each room.
-fn twins_with_bots(deals: [Deal], edit rng: Rng) -> Twins {
-  styles = List.filled_by(rng.between(1, max_players - 1), _ => Style.all[rng.below(3)])
-  var pair = Twins {
-    rooms: [Room(), Room()],
-    names: ["ann"],
-    players: ["ann"],
-    now: Clock.monotonic(),
-  }
-
-  for i, edit each in pair.rooms {
-    each.join("ann", pair.now)
-    for style in styles { each.add_bot("ann", style, pair.now) }
-    each.start("ann", List.filled(walls_per_game, deals[i]), pair.now)
-  }
-
-  pair
-}
-
-fn Twins.tick(edit self, after: Duration) {
-  @now += after
-  for edit each in @rooms { each.tick(@now) }
 }
 
 // Ann bids too much to go ahead of a bot, so that her climb leaves them no chalk.
