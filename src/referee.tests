@@ -315,6 +315,7 @@ fn Referee.check(edit self, edit room: Room, newcomer: Name? = none) {
 
   @said = []
   expect (room.start_refusal() == "A game is already under way.") == (@number > 0)
+  expect room.is_empty() == @people().is_empty()
   @check_watchers(edit room)
   @check_who(edit room)
 }
@@ -347,113 +348,118 @@ fn Referee.draw_action(self, anyone: Name, edit rng: Rng) -> (Name, Action) {
   )
 }
 
+// A room and its referee, which are given the same steps. `unrest` is the chance that a player
+// leaves or goes quiet, where they might have played on.
+data Trial { room: Room, referee: Referee, now: MonotonicTime, unrest: F64 }
+
+fn Trial.new(seed: u64, unrest: F64) -> Trial {
+  (deals, now) = (setter.deal_walls(seed, 3), Clock.monotonic())
+  referee = Referee { deals, face: deals[0].problem.wall, deadline: now }
+  Trial { room: Room(), referee, now, unrest }
+}
+
+fn Trial.join(edit self, name: Name) {
+  @room.join(name, @now)
+  @referee.join(name, @now)
+  @referee.check(edit @room, newcomer: name)
+}
+
+// Someone who's seated starts a game, plays on, leaves or goes quiet. A silence ends one of
+// `margins` before the deadline.
+fn Trial.play(edit self, name: Name, margins: [Duration], edit rng: Rng) {
+  if @referee.number == 0 {
+    @room.start(name, @referee.deals, @now)
+    if @referee.scores.size >= 2 { @referee.deal_wall(@now) }
+  } else if not rng.chance(@unrest) {
+    (actor, action) = @referee.draw_action(name, edit rng)
+    @room.act(actor, action, @now)
+    @referee.act(actor, action, @now)
+  } else if rng.chance(0.5) {
+    @room.leave(name, @now)
+    @referee.leave(name, @now)
+  } else {
+    @now = max(@now, @referee.deadline - margins[rng.below(margins.size)])
+  }
+}
+
+// Checks what the step brought, and then what the clock does. A second passes.
+fn Trial.end_step(edit self) {
+  @referee.check(edit @room)
+  @tick()
+  @now += 1s
+}
+
+fn Trial.tick(edit self) {
+  // This asks the room whether it's due, as the server's timer does.
+  if @room.is_due(@now) { @room.tick(@now) }
+  @referee.tick(@now)
+  @referee.check(edit @room)
+}
+
+// Everyone goes quiet. Three biddings and eighteen turns take 87 minutes.
+fn Trial.go_quiet(edit self) {
+  limit = @now + 87m
+  while @referee.number > 0 {
+    @now = max(@now, @referee.deadline)
+    @tick()
+  }
+
+  expect @now <= limit
+}
+
 // Seven people compete for the six seats. In some games they seldom leave or go quiet, and in
 // others often.
 test "whatever six players do, they hear what a referee would say, and can't stall the game" (
   seed: u64,
 ) {
-  var rng = random.new(seed), room = Room(), now = Clock.monotonic()
-  deals = setter.deal_walls(seed, 3)
-  var referee = Referee { deals, face: deals[0].problem.wall, deadline: now }
-  for i in 0..6 {
-    room.join(Name("p{i}"), now)
-    referee.scores[Name("p{i}")] = 0
-  }
-
-  unrest = [0.01, 0.05, 0.3][rng.below(3)]
+  var rng = random.new(seed)
+  var trial = Trial(seed, unrest: [0.01, 0.05, 0.3][rng.below(3)])
+  for i in 0..6 { trial.join(Name("p{i}")) }
   for _ in 0..rng.between(20, 400) {
     name = Name("p{rng.below(7)}")
-    if not referee.scores.has(name) {
-      if referee.scores.size == 6 {
-        expect room.join(name, now) fails :room_full
-      } else if rng.chance(0.3) {
-        room.join(name, now)
-        referee.scores[name] = 0
-        referee.check(edit room, newcomer: name)
-      }
-    } else if referee.number == 0 {
-      room.start(name, deals, now)
-      if referee.scores.size >= 2 { referee.deal_wall(now) }
-    } else if not rng.chance(unrest) {
-      (actor, action) = referee.draw_action(name, edit rng)
-      room.act(actor, action, now)
-      referee.act(actor, action, now)
-    } else if rng.chance(0.5) {
-      room.leave(name, now)
-      referee.leave(name, now)
-    } else {
-      now = max(now, referee.deadline - [31s, 30s, 1s, 0s][rng.below(4)])
+    if trial.referee.scores.has(name) {
+      trial.play(name, [31s, 30s, 1s, 0s], edit rng)
+    } else if trial.referee.scores.size == 6 {
+      expect trial.room.join(name, trial.now) fails :room_full
+    } else if rng.chance(0.3) {
+      trial.join(name)
     }
 
-    // This asks the room whether it's due, as the server's timer does.
-    if room.is_due(now) { room.tick(now) }
-    referee.tick(now)
-    referee.check(edit room)
-    now += 1s
+    trial.end_step()
   }
 
-  referee.go_quiet(edit room, now)
-}
-
-// Everyone goes quiet. Three biddings and eighteen turns take 87 minutes.
-fn Referee.go_quiet(edit self, edit room: Room, since: MonotonicTime) {
-  var now = since
-  while @number > 0 {
-    now = max(now, @deadline)
-    room.tick(now)
-    @tick(now)
-    @check(edit room)
-  }
-
-  expect now <= since + 87m
+  trial.go_quiet()
 }
 
 // Up to four people come and go, add and remove bots, and take their seats. One uses a bot's name.
 test "with bots too, everyone hears what a referee would say, and nobody is kept out" (seed: u64) {
-  var rng = random.new(seed), room = Room(), now = Clock.monotonic()
-  deals = setter.deal_walls(seed, 3)
-  var referee = Referee { deals, face: deals[0].problem.wall, deadline: now }
+  var rng = random.new(seed)
   people: List<Name> = ["ann", "bot2", "bob", "cat"]
-  (crowd, unrest) = (rng.between(1, 4), [0.02, 0.1, 0.3][rng.below(3)])
+  crowd = rng.between(1, 4)
+  var trial = Trial(seed, unrest: [0.02, 0.1, 0.3][rng.below(3)])
   for _ in 0..rng.between(20, 300) {
     name = people[rng.below(crowd)]
-    if referee.bots.has(name) {
-      expect room.join(name, now) fails :name_taken
-    } else if not referee.scores.has(name) {
-      if rng.chance(0.3) {
-        room.join(name, now)
-        referee.join(name, now)
-        referee.check(edit room, newcomer: name)
-      }
-    } else if rng.chance(if referee.number == 0 { 0.6 } else { unrest }) {
+    is_between_games = trial.referee.number == 0
+    if trial.referee.bots.has(name) {
+      expect trial.room.join(name, trial.now) fails :name_taken
+    } else if not trial.referee.scores.has(name) {
+      if rng.chance(0.3) { trial.join(name) }
+    } else if rng.chance(if is_between_games { 0.6 } else { trial.unrest }) {
       style = Style.all[rng.below(3)]
-      room.add_bot(name, style, now)
-      referee.add_bot(style)
-    } else if rng.chance(if referee.number == 0 { 0.5 } else { unrest }) {
+      trial.room.add_bot(name, style, trial.now)
+      trial.referee.add_bot(style)
+    } else if rng.chance(if is_between_games { 0.5 } else { trial.unrest }) {
       target = Name("bot{rng.between(1, 5)}")
-      room.remove_bot(name, target, now)
-      if referee.number == 0 and referee.bots.has(target) { referee.leave(target, now) }
-    } else if referee.number == 0 {
-      room.start(name, deals, now)
-      if referee.scores.size >= 2 { referee.deal_wall(now) }
-    } else if not rng.chance(unrest) {
-      (actor, action) = referee.draw_action(name, edit rng)
-      room.act(actor, action, now)
-      referee.act(actor, action, now)
-    } else if rng.chance(0.5) {
-      room.leave(name, now)
-      referee.leave(name, now)
+      trial.room.remove_bot(name, target, trial.now)
+      if is_between_games and trial.referee.bots.has(target) {
+        trial.referee.leave(target, trial.now)
+      }
     } else {
-      now = max(now, referee.deadline)
+      trial.play(name, [0s], edit rng)
     }
 
-    referee.check(edit room)
-    if room.is_due(now) { room.tick(now) }
-    referee.tick(now)
-    referee.check(edit room)
-    expect room.is_empty() == referee.people().is_empty()
-    now += 1s
+    trial.end_step()
   }
 
-  referee.go_quiet(edit room, now)
+  trial.go_quiet()
 }
