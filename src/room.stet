@@ -12,7 +12,7 @@ import ./round { Entrant, Refusal, Round }
 import ./seating_limit { SeatingLimit, too_busy_message }
 import ./setter { Deal }
 import ./stance { Move, MoveRefusal }
-import ./turn { Bid }
+import ./turn { Bid, Turn }
 import ./view
 
 pub const min_players = 2

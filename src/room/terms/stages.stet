@@ -128,26 +128,31 @@ spec fn Room.keeps_entrants(self, before: Game) -> Bool {
   }
 }
 
-// If the earlier game was in a turn, that's now the last on its round's record, with these moves
-// added.
-spec fn Room.has_recorded_turn(self, before: Game, added: [Move]) -> Bool {
+// If the earlier game was in a turn, that's now the last on its round's record. `has_ended_right`
+// is given the turn as it was then, and as it's recorded.
+spec fn Room.has_recorded(self, before: Game, has_ended_right: fn(Turn, Turn) -> Bool) -> Bool {
   :climbing(turn) = before.round.stage else return true
   round = @round_since(before) else return @game is none
   done = round.finished.last() else return false
   identical(round.finished, before.round.finished + [done])
     and done.bid == turn.bid
-    and done.climb.moves == turn.climb.moves + added
-    and if added.is_empty() { done.climb.is_at_top() == turn.climb.is_at_top() }
+    and has_ended_right(turn, done)
 }
 
-// The same for a bot's turn, in which it has reached the top or used its bid.
+// The turn is recorded with just these moves added.
+spec fn Room.has_recorded_turn(self, before: Game, added: [Move]) -> Bool {
+  @has_recorded(before, (turn, done) => {
+    done.climb.moves == turn.climb.moves + added
+      and if added.is_empty() { done.climb.is_at_top() == turn.climb.is_at_top() }
+  })
+}
+
+// A bot's turn is recorded once it has reached the top or used its bid.
 spec fn Room.has_recorded_whole_turn(self, before: Game) -> Bool {
-  :climbing(turn) = before.round.stage else return true
-  round = @round_since(before) else return @game is none
-  done = round.finished.last() else return false
-  identical(round.finished, before.round.finished + [done])
-    and done.bid == turn.bid
-    and (done.climb.is_at_top() or done.climb.moves.size == turn.bid.moves)
+  @has_recorded(
+    before,
+    (turn, done) => done.climb.is_at_top() or done.climb.moves.size == turn.bid.moves,
+  )
 }
 
 spec fn Game.has_full_time(self, now: MonotonicTime) -> Bool {
