@@ -66,10 +66,7 @@ pub proof fn bid_ignores_flaws(a: Wall, b: Wall, climber: Climber, style: Style)
 // Two climbs that have been the same so far go on the same way, whatever flaws haven't been felt.
 pub proof fn way_ignores_unfelt_flaws(a: Climb, b: Climb, planned: [Move]) {
   require a.wall.looks_like(b.wall), a.climber == b.climber, a.stances == b.stances
-  require every spot: Spot {
-    if a.has_touched(spot) { a.wall.flaw(spot) == b.wall.flaw(spot) }
-  }
-
+  require a.shares_felt_flaws(b)
   claim if way_up(a, planned) returns one and way_up(b, planned) returns other { one == other }
 
   wall.is_same_wall(a.known_wall(), b.known_wall())

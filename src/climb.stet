@@ -66,6 +66,13 @@ pub spec fn Climb.has_touched(self, spot: Spot) -> Bool {
   any held in @stances { held.limb_on(spot) is not none }
 }
 
+// Whether the other climb's wall is alike in every flaw that has been felt on this one.
+pub spec fn Climb.shares_felt_flaws(self, other: Climb) -> Bool {
+  every spot: Spot {
+    if @has_touched(spot) { @wall.flaw(spot) == other.wall.flaw(spot) }
+  }
+}
+
 pub spec fn Climb.has_handled(self, spot: Spot) -> Bool {
   any held in @stances { held.left_hand == spot or held.right_hand == spot }
 }

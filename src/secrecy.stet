@@ -25,9 +25,7 @@ spec fn feel_alike(a: Turn, b: Turn) -> Bool {
   a.bid == b.bid
     and a.climb.moves == b.climb.moves
     and a.climb.stances == b.climb.stances
-    and every spot: Spot {
-      if a.climb.has_touched(spot) { a.climb.wall.flaw(spot) == b.climb.wall.flaw(spot) }
-    }
+    and a.climb.shares_felt_flaws(b.climb)
 }
 
 pub proof fn look_keeps_secrets(a: Round, b: Round, viewer: Name) {
@@ -98,10 +96,7 @@ proof fn ground_is_alike(a: Round, b: Round, viewer: Name) {
 
 proof fn climbs_are_drawn_alike(a: Climb, b: Climb) {
   require a.wall.looks_like(b.wall), a.climber == b.climber, a.stances == b.stances
-  require every spot: Spot {
-    if a.has_touched(spot) { a.wall.flaw(spot) == b.wall.flaw(spot) }
-  }
-
+  require a.shares_felt_flaws(b)
   claim view.climb_view(a) == view.climb_view(b)
 
   wall.is_same_wall(a.known_wall(), b.known_wall())
