@@ -147,16 +147,12 @@ pub fn Round.bid(edit self, player: Name, moves: MoveCount) fails Refusal {
     == (old @stage is :bidding
       and (any entrant in @entrants { entrant.player == player })
       and every earlier in old @waiting { earlier.player != player })
-  claim if succeeds {
-    any placed in @waiting { placed.player == player and placed.moves == moves }
-  }
 
-  claim every earlier in old @waiting { @waiting.has(earlier) }
-
-  // It goes behind every bid that's as bold, and the others keep their order.
+  // It goes behind every bid that's as bold, and the others stay, in their order.
   claim if succeeds {
     any place, placed in @waiting {
       placed.player == player
+        and placed.moves == moves
         and @waiting.without(place) == old @waiting
         and every later in @waiting[place + 1..] { later.moves > moves }
     }
