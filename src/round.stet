@@ -317,7 +317,6 @@ pub fn Round.withdraw(edit self, player: Name) {
 pub fn Round.par(self, climber: Climber) -> Size { @problem.route(climber).moves.size }
 
 fn Round.points(self, done: Turn) -> Int {
-  claim (result > 0) == (done.climb.is_at_top() and done.climb.moves.size <= done.bid.moves)
   claim every place in 0..@finished.size {
     if identical(done, @finished[place]) { result == @worth(place) }
   }
@@ -327,6 +326,8 @@ fn Round.points(self, done: Turn) -> Int {
 
 // Someone who left and came back under the same name starts again from nothing.
 pub fn Round.points_of(self, player: Name) -> Int {
+  // Points go just with a kept bid. This doesn't rest on `earned`, which could share a slip with
+  // the code.
   claim (result > 0) == (@climber_of(player) is not none and @has_kept_bid(player))
   claim result == @earned(player)
 

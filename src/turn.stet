@@ -41,7 +41,6 @@ pub fn Turn.make(edit self, move: Move) fails MoveRefusal {
 // `par` is the size of the climber's shortest route up the wall before it had any chalk.
 pub fn Turn.points(self, par: Size) -> Int {
   claim result >= 0
-  claim (result > 0) == (@climb.is_at_top() and @climb.moves.size <= @bid.moves)
 
   if not @climb.is_at_top() { return 0 }
   bonus = if @climb.wall.chalk.is_empty() { onsight_bonus } else { 0 }
