@@ -6,7 +6,7 @@ import shared_state
 import tasks
 import server/listener
 import ./command { Seat }
-import ./gym { Outbox, Shared }
+import ./gym { Shared }
 import ./help
 import ./room { Room }
 import ./setter { Deal }
