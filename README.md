@@ -133,9 +133,12 @@ is finished, everyone sees all of its flaws, even the grease under the chalk, as
 
 ### Scoring
 A kept bid scores 10, less 1 for each move that it's over your climber's shortest route, and at
-least 1. If chalk opens a shorter route, each move under earns 1 more. The first on the wall gets 3
-more for keeping theirs. The most points after three walls win. Equal scores share the win, and if
-nobody scored, nobody wins.
+least 1. That route is the one on the wall without chalk, so if chalk opens a shorter one, each move
+under earns 1 more. The first on the wall gets 3 more for keeping their bid. That's whoever has the
+first turn, even if they make no move.
+
+The most points after three walls win. Equal scores share the win, and if nobody scored, nobody
+wins.
 
 `who` gives the scores from the finished walls, with the bidders first, in climbing order. It costs
 no move and doesn't stop the clock, and only you get the answer. In a game with five seats taken,
